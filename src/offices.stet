@@ -1,0 +1,22 @@
+// The offices, their majorities, and the ids that they give their edits.
+
+pub table Office | initial: Str {
+  lisbon         | "L"
+  nairobi        | "N"
+  tokyo          | "T"
+}
+
+// Any two majorities share an office, which is what every rule here rests on.
+pub fn is_majority(offices: [Office]) -> Bool {
+  2 * Office.all.count(office => offices.has(office)) > Office.all.size
+}
+
+// Each office numbers its own edits from 1.
+pub data EditId { number: Size, author: Office }
+
+// Orders ids by number, and then by office. The edits of a cycle run in this fixed order.
+pub fn EditId.rank(self) -> Int { @number * Office.all.size + Int(@author) }
+
+pub EditId is Shown {
+  fn text(self) -> Text { "{@author.initial}{@number}" }
+}
