@@ -1,0 +1,65 @@
+import ./helpers { lisbon, nairobi, tokyo }
+
+test "an edit waits for what it depends on indirectly, and others don't wait with it" {
+  var schedule = Schedule {}
+  expect schedule.commit(lisbon(1), [nairobi(1)]) == []
+  expect schedule.commit(nairobi(1), [tokyo(1)]) == []
+  expect schedule.missing_for(lisbon(1)) == tokyo(1)
+  expect schedule.commit(lisbon(2), []) == [lisbon(2)]
+  expect schedule.commit(tokyo(1), []) == [tokyo(1), nairobi(1), lisbon(1)]
+}
+
+test "a cycle runs in the order of its ids, between what it needs and what needs it" {
+  var schedule = Schedule {}
+  expect schedule.commit(lisbon(1), [lisbon(2)]) == []
+  expect schedule.commit(lisbon(2), [tokyo(1)]) == []
+  expect schedule.commit(tokyo(1), [nairobi(1)]) == []
+  expect schedule.commit(nairobi(1), [lisbon(2), tokyo(9)]) == []
+  _ = schedule.commit(tokyo(9), [])
+  expect schedule.groups() == [[tokyo(9)], [nairobi(1), tokyo(1), lisbon(2)], [lisbon(1)]]
+}
+
+const edit_count = 6
+
+type Number = Int where 0 <= it < edit_count
+
+// Whether each edit reaches each other one, itself included, by Warshall's algorithm.
+fn reach_table(edges: [(Number, Number)]) -> List<List<Bool>> {
+  var reaches = List.filled_by(edit_count, a => List.filled_by(edit_count, b => a == b))
+  for (a, b) in edges { reaches[a][b] = true }
+  for via in 0..edit_count {
+    for a in 0..edit_count {
+      for b in 0..edit_count {
+        if reaches[a][via] and reaches[via][b] { reaches[a][b] = true }
+      }
+    }
+  }
+
+  reaches
+}
+
+test "any graph, committed in any order, runs as a plain model says" (
+  edges: List<(Number, Number)>,
+  arrivals: List<Number>,
+) {
+  numbers = List.filled_by(edit_count, number => number)
+  reaches = reach_table(edges)
+  var schedule = Schedule {}, committed = Set<Int>(), order = List<EditId>()
+  for arrival in arrivals.map(number => Int(number)) + numbers {
+    if not committed.add(arrival) { continue }
+    dependencies = edges.filter(edge => edge.0 == arrival).map(edge => lisbon(edge.1))
+    order.extend(schedule.commit(lisbon(arrival), dependencies))
+
+    // An edit runs once, as soon as all that it reaches is committed, and no sooner.
+    for a in numbers {
+      is_ready = numbers.all(b => not reaches[a][b] or committed.has(b))
+      expect order.count(id => id == lisbon(a)) == if is_ready { 1 } else { 0 }
+    }
+  }
+
+  for first, a in order.map(id => id.number) {
+    for b in order[first + 1..].map(id => id.number) {
+      expect not reaches[a][b] or (reaches[b][a] and a < b)
+    }
+  }
+}
