@@ -9,6 +9,13 @@ pub data Proposal { content: Edit, dependencies: List<EditId> }
 // What an edit is settled as. A blank changes nothing and depends on nothing.
 pub type Outcome = itself(Frozen<Proposal>) | blank
 
+pub fn Outcome.dependencies(self) -> [EditId] {
+  match self {
+    :itself(proposal) => proposal.dependencies
+    :blank => []
+  }
+}
+
 pub type Ballot = Int where it >= 0
 
 pub data Vote { ballot: Ballot, outcome: Outcome }

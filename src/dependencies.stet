@@ -7,6 +7,8 @@ import ./offices { EditId, Office, is_majority }
 // For each string, the edits that name it, in the order in which this office saw them.
 pub type Witness { seen: Map<Text, List<EditId>> = Map() }
 
+pub fn Witness.new() -> Witness { Witness {} }
+
 // Notes an edit, and returns the conflicting ones that were noted before it. An edit that's seen
 // again keeps its place, so a repeated request gets the same answer.
 pub fn Witness.record(edit self, id: EditId, new_edit: Edit) -> List<EditId> {
@@ -22,6 +24,8 @@ pub fn Witness.record(edit self, id: EditId, new_edit: Edit) -> List<EditId> {
 
 // The answers that an author has for one of its edits.
 pub type Gathering { answered: List<Office> = [], conflicts: Set<EditId> = Set() }
+
+pub fn Gathering.new() -> Gathering { Gathering {} }
 
 pub fn Gathering.add(edit self, witness: Office, conflicts: [EditId]) {
   @answered.push_unique(witness)

@@ -14,6 +14,8 @@ pub type Schedule {
   waiters: Map<EditId, List<EditId>> = Map(),
 }
 
+pub fn Schedule.new() -> Schedule { Schedule {} }
+
 // Adds a committed edit, and returns the edits that can now run, in order.
 pub fn Schedule.commit(edit self, id: EditId, dependencies: [EditId]) -> List<EditId> {
   require not @committed.has(id)

@@ -1,0 +1,61 @@
+import ./helpers { append, lisbon, nairobi, rename_in, tokyo }
+
+// The three nodes, and the messages between them, which a test delivers by hand.
+type Studio {
+  nodes: List<Node> = Office.all.map(office => Node(office, Catalog {})),
+  mail: List<Envelope> = [],
+}
+
+fn Studio.make(edit self, office: Office, content: Edit) {
+  @mail.append(@nodes[Int(office)].make(content))
+}
+
+fn Studio.deliver(edit self, envelope: Envelope) {
+  @mail.append(@nodes[Int(envelope.to)].receive(envelope.from, envelope.message))
+}
+
+// Delivers the messages that pass, oldest first, until there are none. The rest stay in the mail.
+fn Studio.deliver_where(edit self, passes: fn(Envelope) -> Bool) {
+  while @mail.find_where(passes) is some(at) { @deliver(@mail.remove(at)) }
+}
+
+fn Studio.deliver_all(edit self) { @deliver_where(_ => true) }
+
+test "edits to different strings depend on nothing, and need only one other office" {
+  var studio = Studio {}
+  studio.make(:lisbon, append("title"))
+  studio.make(:nairobi, append("help"))
+  studio.deliver_where(envelope => envelope.to != :tokyo)
+  for node in studio.nodes[..2] {
+    expect node.schedule.committed == Map.of_pairs([(lisbon(1), List<EditId>()), (nairobi(1), [])])
+    expect node.catalog.texts.get("title") == "!" and node.catalog.texts.get("help") == "!"
+  }
+}
+
+test "a rename depends on the edits to each string that it names" {
+  var studio = Studio {}
+  studio.make(:lisbon, append("title", "cart"))
+  studio.make(:lisbon, append("menu", "cart"))
+  studio.make(:nairobi, append("help", "a cart"))
+  studio.deliver_all()
+  studio.make(:tokyo, rename_in(["title", "help"]))
+  studio.deliver_all()
+  for node in studio.nodes {
+    expect node.schedule.committed[tokyo(1)] == [lisbon(1), nairobi(1)]
+    expect node.catalog.texts.values().sorted() == ["a basket", "basket", "cart"]
+  }
+}
+
+test "three edits to one string at once form a cycle, which runs in the fixed order" {
+  var studio = Studio {}
+  for office in Office.all { studio.make(office, append("title", office.initial)) }
+  ring = [(Office.lisbon, Office.nairobi), (:nairobi, :tokyo), (:tokyo, :lisbon)]
+  studio.deliver_where(
+    envelope => envelope.message is not :gather(_, _) or ring.has((envelope.from, envelope.to))
+  )
+
+  for node in studio.nodes {
+    expect node.schedule.groups() == [[lisbon(1), nairobi(1), tokyo(1)]]
+    expect node.catalog.texts.get("title") == "LNT"
+  }
+}
