@@ -1,21 +1,31 @@
-// The rules that each office follows. A node has no clock and no network: it's given an edit or a
-// message, and returns the messages to send.
+// The rules that each office follows. A node has no clock and no network: it's given an edit, a
+// message or a tick, and returns the messages to send.
 import ./agreement { Agreement, Outcome, Proposal }
 import ./dependencies { Gathering, Witness }
 import ./edits { Catalog, Edit }
 import ./offices { EditId, Office }
 import ./schedule { Schedule }
 
+// How many ticks pass with no news of an edit before an office repeats its request. The first tick
+// may come at once, so it takes two to be sure that the answer is late.
+const ticks_to_repeat = 2
+
+// The same, before an office takes the edit for abandoned.
+const ticks_to_take_over = 6
+
 pub type Message =
   | gather(EditId, Edit)              // asks which edits conflict with this one
   | conflicts(EditId, List<EditId>)   // answers that
   | agree(EditId, agreement.Message)  // belongs to the agreement on this edit
+  | heartbeat([Size; 3])              // says how many edits each office is known to have made
 
 pub data Envelope { from: Office, to: Office, message: Message }
 
 // One of this office's own edits, while it gathers its dependencies.
 data Draft { content: Edit, gathering: Gathering = Gathering() }
 
+// A crash loses the drafts and the ballots under way. The rest is taken to be on disk before any
+// message leaves.
 pub type Node {
   pub readonly me: Office,
   // How many edits each office is known to have made.
@@ -24,6 +34,8 @@ pub type Node {
   drafts: Map<EditId, Draft> = Map(),
   // There's one for each known edit.
   agreements: Map<EditId, Agreement> = Map(),
+  // The known edits that aren't settled here, each with the ticks since there was news of it.
+  pub readonly unsettled: Map<EditId, Size> = Map(),
   pub readonly schedule: Schedule = Schedule(),
   pub readonly catalog: Catalog,
 }
@@ -49,11 +61,51 @@ pub fn Node.receive(edit self, from: Office, message: Message) -> List<Envelope>
   match message {
     :gather(id, content) => {
       @hear_of(id)
+      @note_news(id)
       [Envelope { from: @me, to: from, message: :conflicts(id, @witness.record(id, content)) }]
     }
     :conflicts(id, conflicts) => @add_conflicts(from, id, conflicts)
     :agree(id, step) => @agree(from, id, step)
+    :heartbeat(known) => {
+      for author in Office.all { @hear_of(EditId { number: known[Int(author)], author }) }
+      []
+    }
   }
+}
+
+// Repeats what may have been lost, and takes over the edits that have gone quiet. That's also how
+// an office catches up, since one that has settled an edit answers a takeover with the outcome.
+// Ticks should be about one round trip apart. If they aren't, more edits become blanks.
+pub fn Node.tick(edit self) -> List<Envelope> {
+  var sent = @to_others(:heartbeat(@known))
+  for id in @unsettled.keys() {
+    @unsettled[id] += 1
+    if @unsettled[id] >= ticks_to_repeat { sent.append(@chase(id)) }
+  }
+
+  sent
+}
+
+pub fn Node.crash(edit self) {
+  @drafts.clear()
+  for id, _ in @unsettled { @agreements[id].crash() }
+}
+
+fn Node.chase(edit self, id: EditId) -> List<Envelope> {
+  if @drafts.get(id) is some(draft) { return @to_others(:gather(id, draft.content)) }
+  if @agreements[id].request() is some(request) { return @address(id, request, @me) }
+  if @unsettled[id] < patience(@me, @agreements[id].round()) { return [] }
+  @note_news(id)
+  send = @agreements[id].take_over()
+  @address(id, send, @me)
+}
+
+// Each office waits a different time, and longer after each takeover, so that they don't keep
+// interrupting each other.
+fn patience(office: Office, round: Int) -> Int { ticks_to_take_over + 2 * Int(office) + round }
+
+fn Node.note_news(edit self, id: EditId) {
+  if edit @unsettled.get(id) is some(ticks) { ticks = 0 }
 }
 
 // Edits are numbered with no gaps, so hearing of one means that its author's earlier ones exist.
@@ -61,7 +113,9 @@ fn Node.hear_of(edit self, id: EditId) {
   edit known = @known[Int(id.author)]
   while known < id.number {
     known += 1
-    @agreements[EditId { number: known, author: id.author }] = Agreement(@me, id.author)
+    new_id = EditId { number: known, author: id.author }
+    @agreements[new_id] = Agreement(@me, id.author)
+    @unsettled[new_id] = 0
   }
 }
 
@@ -71,19 +125,22 @@ fn Node.add_conflicts(edit self, from: Office, id: EditId, conflicts: [EditId]) 
   found = draft.gathering.dependencies() else return []
   send = @agreements[id].open(Proposal { content: draft.content, dependencies: found })
   _ = @drafts.swap_remove(id)
+  @note_news(id)
   @address(id, send, @me)
 }
 
 fn Node.agree(edit self, from: Office, id: EditId, message: agreement.Message) -> List<Envelope> {
   @hear_of(id)
   send = @agreements[id].receive(from, message)
-  if not @schedule.committed.has(id) and @outcome(id) is some(outcome) { @commit(id, outcome) }
+  if send is not none { @note_news(id) }  // A message from a ballot that has lost isn't news.
+  if @unsettled.has(id) and @outcome(id) is some(outcome) { @commit(id, outcome) }
   @address(id, send, from)
 }
 
 // Adds a settled edit to the graph, and runs whatever that makes ready.
 fn Node.commit(edit self, id: EditId, outcome: Outcome) {
   _ = @drafts.swap_remove(id)
+  _ = @unsettled.swap_remove(id)
   needed = outcome.dependencies()
   for dependency in needed { @hear_of(dependency) }
   for ready in @schedule.commit(id, needed) {

@@ -59,3 +59,65 @@ test "three edits to one string at once form a cycle, which runs in the fixed or
     expect node.catalog.texts.get("title") == "LNT"
   }
 }
+
+// Lets time pass at these offices. Whatever is sent to another one is lost.
+fn Studio.wait(edit self, up: [Office], ticks: Int = 20) {
+  for _ in 0..ticks {
+    for office in up { @mail.append(@nodes[Int(office)].tick()) }
+    @deliver_where(envelope => up.has(envelope.to))
+    @mail.clear()
+  }
+}
+
+test "an author repeats lost requests, and nobody takes over meanwhile" {
+  var studio = Studio {}
+  studio.make(:tokyo, append("title"))
+  for _ in 0..50 {
+    for edit node in studio.nodes { studio.mail.append(node.tick()) }
+    studio.deliver_where(envelope => envelope.to != :tokyo)
+    studio.mail.clear()
+  }
+
+  studio.wait(Office.all)
+  for node in studio.nodes { expect node.outcome(tokyo(1)) is some(:itself(_)) }
+}
+
+test "an edit that's abandoned while it gathers becomes a blank, and frees what waits for it" {
+  var studio = Studio {}
+  studio.make(:lisbon, append("title", "L"))
+  studio.deliver_where(envelope => envelope.to == :nairobi)
+  studio.nodes[0].crash()
+  studio.make(:tokyo, append("title", "T"))
+  studio.wait([:nairobi, :tokyo], ticks: 1)
+  expect studio.nodes[2].schedule.missing_for(tokyo(1)) == lisbon(1)
+
+  studio.wait([:nairobi, :tokyo])
+  expect studio.nodes[2].catalog.texts.get("title") == "T"
+
+  studio.wait(Office.all)
+  for node in studio.nodes {
+    expect node.outcome(lisbon(1)) == :blank
+    expect node.catalog.texts.get("title") == "T"
+  }
+}
+
+test "an edit that only its crashed author knew was committed is settled as itself" {
+  var studio = Studio {}
+  studio.make(:lisbon, append("title", "L"))
+  studio.deliver_where(
+    envelope => envelope.to != :tokyo and envelope.message is not :agree(_, :commit(_))
+  )
+
+  studio.mail.clear()
+  studio.nodes[0].crash()
+  studio.wait([:nairobi, :tokyo])
+  for node in studio.nodes { expect node.catalog.texts.get("title") == "L" }
+}
+
+test "an office on its own settles nothing" {
+  var studio = Studio {}
+  studio.make(:lisbon, append("title"))
+  if each(false, true) { studio.nodes[0].crash() }
+  studio.wait([:lisbon])
+  expect studio.nodes[0].outcome(lisbon(1)) is none
+}
