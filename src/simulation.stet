@@ -1,0 +1,124 @@
+// Plays a story of edits, crashes and cut links to the three nodes, over the simulated network.
+import ./edits { Catalog, Edit }
+import ./network { Conditions, Network }
+import ./node { Envelope, Node }
+import ./offices { EditId, Office }
+
+// After this many ticks in which nothing is settled anywhere, the offices are taken to be stuck,
+// and the simulation skips to the story's next event or ends.
+const max_idle_ticks = 1000
+
+pub type Action =
+  | make(Office, Edit)
+  | crash(Office)
+  | restart(Office)
+  | cut(Office, Office)
+  | mend(Office, Office)
+
+pub data Event { time: Size, action: Action }
+
+// Every office starts with `catalog`. Events at the same time happen in the order given.
+pub data Story { catalog: Catalog = Catalog {}, events: List<Event> = [] }
+
+pub type Step = acted(Action) | delivered(Envelope)
+
+pub type Simulation {
+  pub readonly nodes: List<Node>,
+  pub readonly network: Network,
+  pub readonly down: Set<Office> = Set(),
+  // Each edit as its author made it, in the order that they were made.
+  pub readonly made: Map<EditId, Edit> = Map(),
+  // The edits that were never made, because their office was down.
+  pub readonly refused: List<Event> = [],
+  pub readonly now: Int = 0,
+  next_tick: Int = 0,
+  idle_ticks: Size = 0,
+}
+
+// Runs until the offices that are up have nothing left to do, or are stuck. `watch` is shown each
+// step just after it's taken.
+pub fn run<E>(
+  story: Story,
+  conditions: Conditions,
+  watch: fn(Simulation, Step) fails E,
+) -> Simulation {
+  var simulation = Simulation {
+    nodes: Office.all.map(office => Node(office, story.catalog)),
+    network: Network(conditions),
+  }
+
+  for event in story.events.sorted_by(event => event.time) {
+    simulation.run_until(event.time, watch)
+    simulation.act(event)
+    watch(simulation, :acted(event.action))
+  }
+
+  simulation.run_until(Int.max_value(), watch)
+  simulation
+}
+
+pub fn Simulation.node(self, office: Office) -> read Node { @nodes[Int(office)] }
+
+pub fn Simulation.offices_up(self) -> List<Office> {
+  Office.all.filter(office => not @down.has(office))
+}
+
+// Whether these offices have all settled every edit that any of them has heard of.
+pub fn Simulation.have_settled(self, offices: [Office]) -> Bool {
+  offices.all(
+    office => @node(office).unsettled.is_empty() and @node(office).known == @node(offices[0]).known
+  )
+}
+
+// Takes every step that comes before `end`. Ticks are skipped while they'd do no good, so a long
+// pause in a story costs nothing.
+fn Simulation.run_until<E>(edit self, end: Int, watch: fn(Simulation, Step) fails E) {
+  loop {
+    is_resting = @idle_ticks >= max_idle_ticks or @have_settled(@offices_up())
+    tick_time = if is_resting { end } else { max(@next_tick, @now) }
+    arrival = @network.next_arrival() else end
+    if min(tick_time, arrival) >= end { return }
+    @now = min(tick_time, arrival)
+    if tick_time < arrival { @tick() } else { @deliver(watch) }
+  }
+}
+
+fn Simulation.tick(edit self) {
+  @next_tick = @now + @network.longest_round_trip()
+  @idle_ticks += 1
+  for office in @offices_up() { @send(@nodes[Int(office)].tick()) }
+}
+
+fn Simulation.deliver<E>(edit self, watch: fn(Simulation, Step) fails E) {
+  envelope = @network.deliver() else panic("a message was due")
+  if @down.has(envelope.to) { return }
+  edit receiver = @nodes[Int(envelope.to)]
+  settled_before = receiver.schedule.committed.size
+  answers = receiver.receive(envelope.from, envelope.message)
+  if receiver.schedule.committed.size > settled_before { @idle_ticks = 0 }
+  @send(answers)
+  watch(self, :delivered(envelope))
+}
+
+fn Simulation.act(edit self, event: Event) {
+  @now = event.time
+  @idle_ticks = 0
+  match event.action {
+    :make(office, _) if @down.has(office) => @refused.push(event)
+    :make(office, content) => {
+      @made[@node(office).next_id()] = content
+      @send(@nodes[Int(office)].make(content))
+    }
+    :crash(office) => {
+      @down.add(office)
+      @nodes[Int(office)].crash()
+    }
+    :restart(office) => @down.swap_remove(office)
+    :cut(a, b) => @network.cut(a, b)
+    :mend(a, b) => @network.mend(a, b)
+  }
+}
+
+fn Simulation.send(edit self, envelopes: [Envelope]) {
+  for envelope in envelopes { @network.send(@now, envelope) }
+}

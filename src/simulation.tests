@@ -1,0 +1,153 @@
+import ./edits { conflict }
+import ./helpers { append, lisbon, tokyo }
+
+fn play(events: [(Size, Action)], conditions: Conditions = Conditions {}) -> Simulation {
+  story = Story { events: events.map(((time, action)) => Event { time, action }) }
+  run(story, conditions, (_, _) => {})
+}
+
+fn Simulation.titles(self) -> List<Text> {
+  @nodes.map(node => copy node.catalog.texts.get("title") else "")
+}
+
+test "events happen in order of time, however far apart" {
+  done = play([
+    (1 << 56, :make(:lisbon, append("title", "c"))),
+    (0, :make(:tokyo, append("title", "a"))),
+    (0, :make(:tokyo, append("title", "b"))),
+  ])
+
+  expect done.titles() == ["abc", "abc", "abc"]
+}
+
+test "an office that's down makes no edits, and catches up when it restarts" {
+  events: List<(Size, Action)> = [
+    (0, :crash(:tokyo)),
+    (1, :make(:tokyo, append("title", "T"))),
+    (2, :make(:lisbon, append("title", "L"))),
+  ]
+
+  expect play(events).titles() == ["L", "L", ""]
+  expect play(events).refused.size == 1
+  expect play(events + [(9000, :restart(:tokyo))]).titles() == ["L", "L", "L"]
+}
+
+test "a run ends with no majority, and goes on if one comes back" {
+  events: List<(Size, Action)> = [
+    (0, :crash(:tokyo)),
+    (0, :cut(:lisbon, :nairobi)),
+    (0, :make(:lisbon, append("title", "L"))),
+  ]
+
+  expect play(events).node(:lisbon).unsettled.keys() == [lisbon(1)]
+  expect play(events + [(1 << 40, :mend(:lisbon, :nairobi))]).titles() == ["L", "L", ""]
+}
+
+test "on a sound network no edit becomes a blank, whatever the delay" (
+  seed: Int,
+  max_delay: network.Delay,
+) {
+  events = List.filled_by(12, n => (Size(n * 7), Action.make(Office.all[n % 3], append("title"))))
+  expect play(events, Conditions { seed, max_delay }).titles().all(title => title.size == 12)
+}
+
+// The rules of NOTES.md, from their words, on any story. With few strings and short pauses, most
+// edits overlap with others.
+
+type Name = title | help | menu
+
+type Move =
+  | write(Office, Name)
+  | rename(Office, Name, Name)
+  | crash(Office)
+  | restart(Office)
+  | cut(Office, Office)
+  | mend(Office, Office)
+
+type Moves = List<(u8, Move)> where it.size <= 24
+type Loss = Int where 0 <= it <= 60
+
+// Every edit leaves a mark of its own, so the text shows the order in which they ran. At the end,
+// everything is mended.
+fn story_of(moves: Moves) -> Story {
+  var events = List<Event>(), time: Size = 0
+  for at, (pause, move) in moves {
+    time += pause
+    action: Action = match move {
+      :write(office, name) => :make(office, append(name.name, "<{at}>"))
+      :rename(office, a, b) =>
+        :make(office, Edit { keys: [a.name, b.name], change: :rename(">", ",{at}>") })
+      :crash(office) => :crash(office)
+      :restart(office) => :restart(office)
+      :cut(a, b) => :cut(a, b)
+      :mend(a, b) => :mend(a, b)
+    }
+
+    events.push(Event { time, action })
+  }
+
+  for office in Office.all {
+    events.push(Event { time: time + 2000, action: :restart(office) })
+    for other in Office.all {
+      events.push(Event { time: time + 3000, action: :mend(office, other) })
+    }
+  }
+
+  Story { events }
+}
+
+// The edits that an office has run as themselves, in order.
+fn real_edits(node: Node) -> List<EditId> {
+  node.schedule.ran.keys().filter(id => node.outcome(id) != :blank)
+}
+
+// If all that has run has had its dependencies run too, that covers the indirect ones.
+fn expect_nothing_ran_early(node: Node) {
+  for id, _ in node.schedule.ran {
+    outcome = node.outcome(id) else panic("{id} ran before it was committed")
+    expect outcome.dependencies().all(dependency => node.schedule.ran.has(dependency))
+  }
+}
+
+fn expect_rules_at_the_end(done: Simulation) {
+  for id, content in done.made {
+    outcome = done.node(:lisbon).outcome(id)
+    expect outcome is not none and done.nodes.all(node => node.outcome(id) == outcome)
+    if outcome is some(:itself(proposal)) {
+      expect proposal.content == content
+      expect proposal.dependencies.all(other => other != id and conflict(content, done.made[other]))
+    }
+  }
+
+  order = real_edits(done.node(:lisbon))
+  for at, a in order {
+    for b in order[at + 1..] {
+      if not conflict(done.made[a], done.made[b]) { continue }
+      graph = done.node(:lisbon).schedule.committed
+      expect graph[a].has(b) or graph[b].has(a)
+      for node in done.nodes {
+        expect real_edits(node).filter(id => id == a or id == b) == [a, b]
+      }
+    }
+  }
+
+  var expected = Catalog {}
+  for id in order { expected.apply(done.made[id]) }
+  for node in done.nodes {
+    expect node.schedule.ran.size == done.made.size and node.catalog == expected
+  }
+}
+
+test "the rules hold in any story, on any network" (
+  moves: Moves,
+  seed: Int,
+  loss: Loss,
+  duplicates: network.Percent,
+) {
+  conditions = Conditions { seed, loss, duplicates, max_delay: 100 }
+  done = run(story_of(moves), conditions, (now, step) => {
+    if step is :delivered(envelope) { expect_nothing_ran_early(now.node(envelope.to)) }
+  })
+
+  expect_rules_at_the_end(done)
+}
