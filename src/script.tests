@@ -1,0 +1,61 @@
+const every_kind: Str = """
+  string title 'Your cart'
+  0 lisbon set title 'My cart'
+  5 nairobi append help ''
+  5 tokyo rename cart 'shopping bag' in title help
+  20 lisbon crash
+  30 lisbon restart
+  40 nairobi cut tokyo
+  10 tokyo mend nairobi
+
+  """
+
+test "each kind of line is read, and written back the same" {
+  story = parse(every_kind)
+  expect story.catalog.texts.get("title") == "Your cart"
+  expect story.events[2] == Event {
+    time: 5,
+    action: :make(:tokyo, Edit {
+      keys: ["title", "help"],
+      change: :rename("cart", "shopping bag"),
+    }),
+  }
+
+  expect write(story) == every_kind
+}
+
+test "comments, blank lines, CR LF and a byte-order mark are skipped" {
+  story = parse("\u{feff}# It's a test.\r\n\r\n1 tokyo set a \"カート #1\"  # why\r\n")
+  expect write(story) == "1 tokyo set a 'カート #1'\n"
+}
+
+// What's wrong with the second line of a script, if anything.
+fn problem_with(line: Str) -> Problem? {
+  _ = parse("string title Cart\n{line}") catch bad {
+    expect bad.number == 2
+    return bad.problem
+  }
+
+  none
+}
+
+test problem_with {
+  "0 tokyo set title it's"           => :open_quote
+  "string help"                      => :bad_string
+  "string title Bag"                 => :repeated_string
+  "-1 tokyo crash"                   => :bad_time
+  "72057594037927937 tokyo crash"    => :bad_time
+  "72057594037927936 tokyo crash"    => none
+  "0"                                => :bad_office
+  "0 paris crash"                    => :bad_office
+  "0 tokyo cut paris"                => :bad_office
+  "0 tokyo"                          => :bad_action
+  "0 tokyo delete title"             => :bad_action
+  "0 tokyo set title My cart"        => :bad_write
+  "0 tokyo rename cart bag in"       => :bad_rename
+  "0 tokyo rename '' bag in title"   => :empty_term
+  "0 tokyo rename cart bag in a b a" => :repeated_key
+  "0 tokyo cut tokyo"                => :bad_link
+  "0 tokyo mend"                     => :bad_link
+  "0 tokyo crash now"                => :extra_words
+}
