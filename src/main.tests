@@ -1,0 +1,76 @@
+// These tests run the real main on a simulated machine.
+import server/scenarios { CommandResult, run_command }
+
+const studio_script: Str = embed "../stories/studio.txt"
+const studio_report: Str = embed "../stories/studio.out"
+
+fn with_tool(scene: fn()) {
+  scenarios.run(main, autostart: false, files: [("studio.txt", studio_script)], scene)
+}
+
+fn refusal(message: Str) -> CommandResult {
+  CommandResult { exit_code: 2, stderr: "offices: {message}\n" }
+}
+
+test "the sample story has a cycle and a blank, and ends with one text" with scenarios {
+  with_tool(() => {
+    expect run_command("run studio.txt") == CommandResult { stdout: studio_report }
+    expect run_command("run", input: studio_script) == CommandResult { stdout: studio_report }
+  })
+}
+
+test "with no majority left, the report says what's waiting" with scenarios {
+  story = """
+    0   lisbon  set title Cart
+    1   lisbon  crash
+    2   lisbon  set help Never
+    100 tokyo   append title s
+    400 nairobi crash
+    500 tokyo   set help Alone
+    """
+
+  expected = """
+    Graph
+      L1  set title Cart  not settled
+      T1  append title s  depends on L1
+      T2  set help Alone  not settled
+
+    Never made, as the office was down
+      2  lisbon set help Never
+
+    lisbon (down)
+      Not settled: L1
+
+    nairobi (down)
+      Waiting: T1 for L1
+      Not settled: L1
+
+    tokyo
+      Waiting: T1 for L1
+      Not settled: L1 T2
+
+    """
+
+  with_tool(() => {
+    expect run_command("run", input: story) == CommandResult { stdout: expected }
+  })
+}
+
+test "control characters in a string don't reach the terminal" with scenarios {
+  with_tool(() => {
+    printed = run_command("run", input: `0 tokyo set title $'a\e[2J\nb'`).stdout
+    expect printed.contains("title  \"a\u{fffd}[2J\u{fffd}b\"") and not printed.contains("\u{1b}")
+  })
+}
+
+test "a wrong script or option is refused" with scenarios {
+  with_tool(() => {
+    expect run_command("run nope") == refusal(`"nope": no such file or folder`)
+    expect run_command("run --loss 101") == refusal("--loss must be 0 to 100 (see --help)")
+    expect run_command("run", input: "\n0 paris crash")
+      == refusal("line 2: expected an office: lisbon, nairobi or tokyo")
+
+    scenarios.write_file("latin1.txt", [0xe9])
+    expect run_command("run latin1.txt") == refusal("the script isn't UTF-8")
+  })
+}

@@ -1,0 +1,67 @@
+// Describes the end of a run: the graph, and what each office ran and now holds.
+import unicode
+import ./node { Node }
+import ./offices { EditId }
+import ./schedule { Schedule }
+import ./script
+import ./simulation { Simulation }
+
+pub fn describe(done: Simulation) -> Text {
+  var sections: List<Text> = [section("Graph", done.made.map((id, _) => graph_row(done, id)))]
+  if not done.refused.is_empty() {
+    rows = done.refused.map(event => ["{event.time}", script.write_action(event.action)].list())
+    sections.push(section("Never made, as the office was down", rows))
+  }
+
+  for node in done.nodes { sections.push(office_section(node, done.down.has(node.me))) }
+  sections.join("\n")
+}
+
+// A title, above an indented table.
+fn section(title: Str, rows: [List<Text>]) -> Text { "{title}\n{indented(rows)}" }
+
+fn indented(rows: [List<Text>]) -> Text {
+  unicode.format_table(rows, []).lines().map(line => "  {line}\n").join("")
+}
+
+fn graph_row(done: Simulation, id: EditId) -> List<Text> {
+  outcome = done.nodes.filter_map(node => node.outcome(id)).first()
+  fate = match outcome {
+    none => "not settled"
+    some(:blank) => "became a blank"
+    some(:itself(proposal)) if proposal.dependencies.is_empty() => "depends on nothing"
+    some(:itself(proposal)) => "depends on {spaced(proposal.dependencies)}"
+  }
+
+  ["{id}", script.write_edit(done.made[id]), fate]
+}
+
+fn office_section(node: Node, is_down: Bool) -> Text {
+  groups = node.schedule.groups()
+    .map(group => if group.size > 1 { "({spaced(group)})" } else { spaced(group) })
+
+  unsettled = node.unsettled.keys().sorted_by(id => id.rank()).map(id => "{id}")
+  texts =
+    node.catalog.texts.keys().sorted().map(key => [key, "\"{node.catalog.texts[key]}\""].list())
+  "{node.me.name}{if is_down { " (down)" } else { "" }}\n"
+    + listed("Ran", groups, " ")
+    + listed("Waiting", waits(node.schedule), ", ")
+    + listed("Not settled", unsettled, " ")
+    + indented(texts)
+}
+
+// Each committed edit that hasn't run, with an edit that it's waiting for.
+fn waits(schedule: Schedule) -> List<Text> {
+  waiting = schedule.committed.keys().filter(id => not schedule.ran.has(id))
+  waiting.sorted_by(id => id.rank()).map(id => {
+    missing = schedule.missing_for(id) else panic("{id} is ready, but didn't run")
+    "{id} for {missing}"
+  })
+}
+
+// A line with a label, or nothing if there are no items.
+fn listed(label: Str, items: [Text], separator: Str) -> Text {
+  if items.is_empty() { "" } else { "  {label}: {items.join(separator)}\n" }
+}
+
+fn spaced(ids: [EditId]) -> Text { ids.map(id => "{id}").join(" ") }
