@@ -2,6 +2,7 @@
 import cli
 import io
 import system
+import ./audit
 import ./network { Conditions, Delay, Percent }
 import ./report
 import ./script
@@ -24,7 +25,12 @@ data Run {
 Options is cli.Cli { command as "COMMAND" }
 Run is cli.Cli { script as "SCRIPT" }
 
-fn refuse(message: Str) -> u8 { io.report(2, "offices: {system.unquoted_line(message)}") }
+fn complain(message: Str) { Log.line("offices: {system.unquoted_line(message)}") }
+
+fn refuse(message: Str) -> u8 {
+  complain(message)
+  2
+}
 
 fn run(options: Run) -> u8 {
   bytes = io.reader_or_stdin(options.script?.path()).read_all() catch e { return refuse("{e}") }
@@ -39,7 +45,9 @@ fn run(options: Run) -> u8 {
 
   done = simulation.run(story, conditions, (_, _) => {})
   for line in report.describe(done).lines() { Console.print(line) }
-  0
+  faults = audit.faults(done)
+  for fault in faults { complain(fault) }
+  if faults.is_empty() { 0 } else { 1 }
 }
 
 fn main() -> u8 {

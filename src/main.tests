@@ -56,6 +56,15 @@ test "with no majority left, the report says what's waiting" with scenarios {
   })
 }
 
+test "a network that loses everything ends the run with 1" with scenarios {
+  with_tool(() => {
+    result = run_command("run --loss 100", input: "0 nairobi crash\n0 tokyo set title Cart")
+    expect result.exit_code == 1 and result.stdout.contains("T1  set title Cart  not settled")
+    expect result.stderr
+      == "offices: lisbon and tokyo are linked, but didn't settle every edit in time\n"
+  })
+}
+
 test "control characters in a string don't reach the terminal" with scenarios {
   with_tool(() => {
     printed = run_command("run", input: `0 tokyo set title $'a\e[2J\nb'`).stdout
