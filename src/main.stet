@@ -1,8 +1,9 @@
-// The command, which reads a story, simulates it and prints how it ended.
+// The command, which simulates a story and prints how it ended, or invents one to simulate.
 import cli
 import io
 import system
 import ./audit
+import ./invention { Recipe, StringCount }
 import ./network { Conditions, Delay, Percent }
 import ./report
 import ./script
@@ -12,7 +13,8 @@ import ./simulation
 data Options { command: Command }
 
 type Command =
-  | run(Run)  // play a script, and print the graph and each office's text
+  | run(Run)        // play a script, and print the graph and each office's text
+  | invent(Invent)  // print a script of random edits and outages
 
 data Run {
   script: cli.File?,        // the edits and crashes, or else standard input
@@ -20,6 +22,14 @@ data Run {
   loss: Percent = 0,        // the percentage of messages that are lost
   duplicates: Percent = 0,  // the percentage that arrive twice
   max_delay: Delay = 50,    // the longest that a message takes, in milliseconds
+}
+
+data Invent {
+  seed: Int = 1,             // chooses the story
+  edits: u32 = 12,           // how many edits are made
+  strings: StringCount = 5,  // how many strings they share
+  crashes: u32 = 1,          // how many times an office crashes and restarts
+  cuts: u32 = 0,             // how many times a link is cut and mended
 }
 
 Options is cli.Cli { command as "COMMAND" }
@@ -44,15 +54,26 @@ fn run(options: Run) -> u8 {
   }
 
   done = simulation.run(story, conditions, (_, _) => {})
-  for line in report.describe(done).lines() { Console.print(line) }
+  print_lines(report.describe(done))
   faults = audit.faults(done)
   for fault in faults { complain(fault) }
   if faults.is_empty() { 0 } else { 1 }
+}
+
+fn invent(options: Invent) -> u8 {
+  Invent { seed, edits, strings, crashes, cuts } = options
+  print_lines(script.write(invention.invent(Recipe { seed, edits, strings, crashes, cuts })))
+  0
+}
+
+fn print_lines(text: Str) {
+  for line in text.lines() { Console.print(line) }
 }
 
 fn main() -> u8 {
   options = cli.read<Options>("offices") catch e { return cli.report(e) }
   match options.command {
     :run(run_options) => run(run_options)
+    :invent(invent_options) => invent(invent_options)
   }
 }

@@ -65,6 +65,15 @@ test "a network that loses everything ends the run with 1" with scenarios {
   })
 }
 
+test "what invent prints can be run" with scenarios {
+  with_tool(() => {
+    story = run_command("invent --seed 4 --edits 9 --crashes 0").stdout
+    result = run_command("run", input: story)
+    expect result.exit_code == 0 and result.stdout.count("depends on") == 9
+    expect run_command("invent --seed 5 --edits 9 --crashes 0").stdout != story
+  })
+}
+
 test "control characters in a string don't reach the terminal" with scenarios {
   with_tool(() => {
     printed = run_command("run", input: `0 tokyo set title $'a\e[2J\nb'`).stdout
