@@ -21,11 +21,20 @@ pub fn Schedule.commit(edit self, id: EditId, dependencies: [EditId]) -> List<Ed
   require not @committed.has(id)
 
   @committed[id] = dependencies
+  var candidates = @waiters.swap_remove(id) else []
+  candidates.push(id)
+
+  // Whatever waited for this edit now waits for what it does, and needs no search of its own.
+  if @missing_for(id) is some(missing) {
+    @wait_for(missing, candidates)
+    return []
+  }
+
   var ready = List<EditId>()
-  for candidate in [id] + (@waiters.swap_remove(id) else []) {
+  for candidate in candidates {
     if @ran.has(candidate) { continue }
     if @missing_for(candidate) is some(missing) {
-      @waiters.get_or_insert(missing, []).push(candidate)
+      @wait_for(missing, [candidate])
       continue
     }
 
@@ -36,6 +45,12 @@ pub fn Schedule.commit(edit self, id: EditId, dependencies: [EditId]) -> List<Ed
   }
 
   ready
+}
+
+fn Schedule.wait_for(edit self, missing: EditId, take ids: List<EditId>) {
+  edit waiting = @waiters.get_or_insert(missing, [])
+  if waiting.size < ids.size { swap(edit waiting, edit ids) }  // Only the shorter list is copied.
+  waiting.append(ids)
 }
 
 // The nearest edit that `id` depends on, directly or not, and that isn't committed.
