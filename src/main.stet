@@ -1,6 +1,7 @@
 // The command, which simulates a story and prints how it ended, or invents one to simulate.
 import cli
 import io
+import printf
 import system
 import ./audit
 import ./invention { Recipe, StringCount }
@@ -8,6 +9,7 @@ import ./network { Conditions, Delay, Percent }
 import ./report
 import ./script
 import ./simulation
+import ./trace
 
 // Simulates three translation offices that commit edits without a leader.
 data Options { command: Command }
@@ -22,6 +24,7 @@ data Run {
   loss: Percent = 0,        // the percentage of messages that are lost
   duplicates: Percent = 0,  // the percentage that arrive twice
   max_delay: Delay = 50,    // the longest that a message takes, in milliseconds
+  trace: Bool,              // first print each event, and each message that arrives
 }
 
 data Invent {
@@ -53,7 +56,12 @@ fn run(options: Run) -> u8 {
     max_delay: options.max_delay,
   }
 
-  done = simulation.run(story, conditions, (_, _) => {})
+  done = simulation.run(story, conditions, (state, step) => {
+    if options.trace and trace.line(state.now, step) is some(line) {
+      Console.print(printf.replace_control_chars(line))
+    }
+  })
+
   print_lines(report.describe(done))
   faults = audit.faults(done)
   for fault in faults { complain(fault) }

@@ -65,6 +65,28 @@ test "a network that loses everything ends the run with 1" with scenarios {
   })
 }
 
+test "a trace follows an abandoned edit until it's a blank" with scenarios {
+  story = "0 tokyo crash\n0 lisbon set title Cart\n1 lisbon crash\n5 lisbon restart"
+  expected = """
+         0  tokyo crash
+         0  lisbon set title Cart
+         1  lisbon crash
+         1  lisbon -> nairobi: what conflicts with L1?
+         5  lisbon restart
+        15  lisbon -> nairobi: L1 is taken over in ballot 3
+        16  nairobi -> lisbon: L1 promised to ballot 3, with no earlier vote
+        17  lisbon -> nairobi: L1 proposed as a blank in ballot 3
+        18  nairobi -> lisbon: L1 accepted in ballot 3
+        19  lisbon -> nairobi: L1 committed as a blank
+
+    """
+
+  with_tool(() => {
+    plain = run_command("run --max-delay 1", input: story).stdout
+    expect run_command("run --max-delay 1 --trace", input: story).stdout == expected + plain
+  })
+}
+
 test "what invent prints can be run" with scenarios {
   with_tool(() => {
     story = run_command("invent --seed 4 --edits 9 --crashes 0").stdout
@@ -76,7 +98,7 @@ test "what invent prints can be run" with scenarios {
 
 test "control characters in a string don't reach the terminal" with scenarios {
   with_tool(() => {
-    printed = run_command("run", input: `0 tokyo set title $'a\e[2J\nb'`).stdout
+    printed = run_command("run --trace", input: `0 tokyo set title $'a\e[2J\nb'`).stdout
     expect printed.contains("title  \"a\u{fffd}[2J\u{fffd}b\"") and not printed.contains("\u{1b}")
   })
 }

@@ -20,3 +20,5 @@ pub fn EditId.rank(self) -> Int { @number * Office.all.size + Int(@author) }
 pub EditId is Shown {
   fn text(self) -> Text { "{@author.initial}{@number}" }
 }
+
+pub fn spaced(ids: [EditId]) -> Text { ids.map(id => "{id}").join(" ") }

@@ -1,7 +1,7 @@
 // Describes the end of a run: the graph, and what each office ran and now holds.
 import unicode
 import ./node { Node }
-import ./offices { EditId }
+import ./offices { EditId, spaced }
 import ./schedule { Schedule }
 import ./script
 import ./simulation { Simulation }
@@ -63,5 +63,3 @@ fn waits(schedule: Schedule) -> List<Text> {
 fn listed(label: Str, items: [Text], separator: Str) -> Text {
   if items.is_empty() { "" } else { "  {label}: {items.join(separator)}\n" }
 }
-
-fn spaced(ids: [EditId]) -> Text { ids.map(id => "{id}").join(" ") }
