@@ -1,6 +1,8 @@
 // One office's part in the agreement on one edit, which is single-decree Paxos. Ballot 0 belongs
 // to the edit's author, who needs no promises to use it. Any office may take over with a higher
 // ballot. It then proposes the latest vote that a majority reports, or a blank if there's none.
+part proofs/agreement
+
 import ./edits { Edit }
 import ./offices { EditId, Office, is_majority }
 
@@ -77,6 +79,9 @@ pub fn Agreement.request(self) -> Send? {
 pub fn Agreement.crash(edit self) { @attempt = :idle }
 
 pub fn Agreement.receive(edit self, from: Office, message: Message) -> Send? {
+  // A settled edit stays as it was settled.
+  claim if old @outcome is not none { @outcome == old @outcome }
+
   if @outcome is some(outcome) {
     return if message is :prepare(_) | :accept(_) { :to_sender(:commit(outcome)) } else { none }
   }
