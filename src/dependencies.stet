@@ -1,7 +1,9 @@
 // Finds an edit's dependencies. Each office is a witness, which says what conflicting edits it saw
 // first, and the edit's author joins the answers of a majority. Two majorities share a witness,
 // which saw one edit before the other, so of two conflicting edits one always lists the other.
-import ./edits { Edit }
+part proofs/dependencies
+
+import ./edits { Edit, conflict }
 import ./offices { EditId, Office, is_majority }
 
 // For each string, the edits that name it, in the order in which this office saw them.
@@ -9,11 +11,43 @@ pub type Witness { seen: Map<Text, List<EditId>> = Map() }
 
 pub fn Witness.new() -> Witness { Witness {} }
 
+spec fn Witness.ids_for(self, key: Text) -> [EditId] { @seen.get(key) else [] }
+
+// Whether this witness has seen `a` for this string, and saw it before `b` or hasn't seen `b`.
+spec fn Witness.saw_first(self, key: Text, a: EditId, b: EditId) -> Bool {
+  ids = @ids_for(key)
+  ids.find(a) is some(at) and at < (ids.find(b) else ids.size)
+}
+
+spec fn Witness.is_after_noting(self, before: Witness, id: EditId, keys: [Text]) -> Bool {
+  every key: Text {
+    @ids_for(key)
+      == if keys.has(key) and not before.ids_for(key).has(id) {
+        before.ids_for(key) + [id]
+      } else {
+        before.ids_for(key)
+      }
+  }
+}
+
 // Notes an edit, and returns the conflicting ones that were noted before it. An edit that's seen
 // again keeps its place, so a repeated request gets the same answer.
 pub fn Witness.record(edit self, id: EditId, new_edit: Edit) -> List<EditId> {
+  claim every other: EditId {
+    result.has(other) == any key in new_edit.keys { (old self).saw_first(key, other, id) }
+  }
+
+  // It's noted under its own strings, and whatever was noted before keeps its place.
+  claim @is_after_noting(old self, id, new_edit.keys)
+
   var conflicts = List<EditId>()
-  for key in new_edit.keys {
+  for at, key in new_edit.keys {
+    invariant @is_after_noting(old self, id, new_edit.keys[..at])
+    invariant every other: EditId {
+      conflicts.has(other)
+        == any done in new_edit.keys[..at] { (old self).saw_first(done, other, id) }
+    }
+
     edit ids = @seen.get_or_insert(key, [])
     conflicts.extend(ids[..ids.find(id) else ids.size])
     ids.push_unique(id)
@@ -28,11 +62,24 @@ pub type Gathering { answered: List<Office> = [], conflicts: Set<EditId> = Set()
 pub fn Gathering.new() -> Gathering { Gathering {} }
 
 pub fn Gathering.add(edit self, witness: Office, conflicts: [EditId]) {
+  claim every office: Office {
+    @answered.has(office) == (office == witness or (old @answered).has(office))
+  }
+
+  claim every id: EditId {
+    @conflicts.has(id) == (conflicts.has(id) or (old @conflicts).has(id))
+  }
+
   @answered.push_unique(witness)
   @conflicts.extend(conflicts)
 }
 
 // The edit's dependencies, in order, or none until a majority has answered.
 pub fn Gathering.dependencies(self) -> List<EditId>? {
+  claim (result is not none) == is_majority(@answered)
+  claim if result is some(ids) {
+    every id: EditId { ids.has(id) == @conflicts.has(id) }
+  }
+
   if is_majority(@answered) { @conflicts.keys().sorted_by(id => id.rank()) } else { none }
 }
