@@ -2,7 +2,10 @@
 //
 // An edit waits until all that it depends on, directly or not, is committed. Edits that depend on
 // each other form a group, which runs after the groups that it depends on, in the order of its ids.
+part proofs/schedule
+
 import graph
+import ./cycles
 import ./offices { EditId }
 
 pub type Schedule {
@@ -13,12 +16,27 @@ pub type Schedule {
   // For an edit that isn't committed, the edits that were last found to be waiting for it.
   waiters: Map<EditId, List<EditId>> = Map(),
 }
+  // Whatever has run is committed, and so is all that it depends on, in its group or an earlier
+  // one.
+  claim every id, group in @ran {
+    @committed.get(id) is some(needs)
+      and every need in needs { @ran.get(need) is some(earlier) and earlier <= group }
+  }
+
+  claim groups_are_cycles(@committed, @ran)
+  claim is_in_order(@ran.entry_list())
 
 pub fn Schedule.new() -> Schedule { Schedule {} }
 
 // Adds a committed edit, and returns the edits that can now run, in order.
 pub fn Schedule.commit(edit self, id: EditId, dependencies: [EditId]) -> List<EditId> {
   require not @committed.has(id)
+
+  // What has run stays as it was, and each edit that's returned runs for the first time.
+  claim @ran.keys() == (old @ran).keys() + result
+  claim every other: EditId {
+    @committed.get(other) == if other == id { dependencies } else { (old @committed).get(other) }
+  }
 
   @committed[id] = dependencies
   var candidates = @waiters.swap_remove(id) else []
@@ -72,8 +90,50 @@ fn Schedule.groups_for(self, id: EditId) -> List<List<EditId>> {
 }
 
 fn Schedule.run(edit self, group: [EditId]) {
+  claim @ran.keys() == (old @ran).keys() + group
+  claim identical(@committed, old @committed)
+
+  if not @may_run(group) { panic("a group was found that may not run") }
   number = @ran.size
-  for member in group { @ran[member] = number }
+  for at, member in group {
+    invariant @ran.keys() == (old @ran).keys() + group[..at]
+    invariant is_in_order(@ran.entry_list())
+    invariant every id: EditId {
+      @ran.get(id) == if group[..at].has(id) { number } else { (old @ran).get(id) }
+    }
+
+    @ran[member] = number
+  }
+}
+
+// The search for groups isn't proved, so each group that it finds has to pass this check.
+fn Schedule.may_run(self, group: [EditId]) -> Bool {
+  claim if result {
+    (every j in 0..group.size {
+      every i in 0..j { group[i].rank() < group[j].rank() }
+    })
+      and (every member in group { @waits_only_for(member, group) })
+      and is_cycle(@committed, group)
+  }
+
+  members = Set.of(group)
+  var edges = List<cycles.Edge>()
+  for at, member in group {
+    invariant every j in 0..at {
+      every i in 0..j { group[i].rank() < group[j].rank() }
+    }
+
+    invariant every done in group[..at] { @waits_only_for(done, group) }
+    invariant every edge in edges { depends_on(@committed, edge.0, edge.1) }
+
+    if at > 0 and group[at - 1].rank() >= member.rank() { return false }
+    if @ran.has(member) or not @committed.has(member) { return false }
+    needed = @still_needed_by(member)
+    if not needed.all(need => members.has(need)) { return false }
+    edges.append(needed.map(need => (member, need)))
+  }
+
+  cycles.is_strongly_connected(group, edges)
 }
 
 // The edits that have run, in order, in their groups.

@@ -19,6 +19,19 @@ test "a cycle runs in the order of its ids, between what it needs and what needs
   expect schedule.groups() == [[tokyo(9)], [nairobi(1), tokyo(1), lisbon(2)], [lisbon(1)]]
 }
 
+test "the check refuses a group that's out of order, too small, too large, or has run" {
+  var schedule = Schedule {}
+  schedule.committed[lisbon(1)] = [tokyo(1)]
+  schedule.committed[tokyo(1)] = [lisbon(1)]
+  schedule.committed[lisbon(2)] = [lisbon(1)]
+  expect not schedule.may_run([tokyo(1), lisbon(1)])
+  expect not schedule.may_run([lisbon(1)])
+  expect not schedule.may_run([lisbon(1), tokyo(1), lisbon(2)])
+  expect not schedule.may_run([nairobi(1)])
+  schedule.run([lisbon(1), tokyo(1)])
+  expect not schedule.may_run([lisbon(1), tokyo(1)])
+}
+
 const edit_count = 6
 
 type Number = Int where 0 <= it < edit_count

@@ -1,0 +1,121 @@
+// Proves what follows from the claims on a Schedule, in whatever order its edits were committed.
+part of schedule
+
+type Graph = Map<EditId, List<EditId>>
+
+// Nothing runs until all that it depends on, along a path of any length, is committed.
+pub proof fn waits_for_every_dependency(schedule: Schedule, path: [EditId]) {
+  require path.size > 0 and schedule.ran.has(path[0])
+  require every i in 1..path.size { depends_on(schedule.committed, path[i - 1], path[i]) }
+
+  claim every id in path { schedule.committed.has(id) and schedule.ran.has(id) }
+
+  prove every i in 0..path.size { schedule.ran.has(path[i]) }
+}
+
+// Take two offices that agree on the edits that both have committed, and two edits of which one
+// depends on the other. If one office ran `first` before `second`, the other can only do the same.
+pub proof fn offices_run_in_one_order(
+  ours: Schedule,
+  theirs: Schedule,
+  first: EditId,
+  second: EditId,
+) {
+  require every id, needs in ours.committed {
+    not theirs.committed.has(id) or theirs.committed.get(id) == needs
+  }
+
+  require depends_on(ours.committed, first, second) or depends_on(ours.committed, second, first)
+  require ours.ran_before(first, second) and theirs.ran.has(second)
+
+  claim theirs.ran_before(first, second)
+
+  order_is_by_group_and_rank(ours, first, second)
+  order_is_by_group_and_rank(theirs, first, second)
+  order_is_by_group_and_rank(theirs, second, first)
+  groups_match(ours, theirs, first, second)
+  groups_match(ours, theirs, second, first)
+  groups_match(theirs, ours, first, second)
+}
+
+spec fn Schedule.ran_before(self, first: EditId, second: EditId) -> Bool {
+  @ran.keys().find(first) is some(i) and @ran.keys().find(second) is some(j) and i < j
+}
+
+spec fn depends_on(graph: Graph, id: EditId, other: EditId) -> Bool {
+  graph.get(id) is some(needs) and needs.has(other)
+}
+
+// The edit is committed and hasn't run, and all that it depends on has run or is in the group.
+spec fn Schedule.waits_only_for(self, id: EditId, group: [EditId]) -> Bool {
+  not @ran.has(id)
+    and @committed.get(id) is some(needs)
+    and every need in needs { @ran.has(need) or group.has(need) }
+}
+
+// The set has all the known dependencies of each of its edits.
+spec fn is_closed(graph: Graph, set: SpecSet<EditId>) -> Bool {
+  every id: EditId {
+    every other: EditId {
+      if set.has(id) and depends_on(graph, id, other) { set.has(other) }
+    }
+  }
+}
+
+// There's a path from `id` to `other`, so no closed set has the first without the second.
+spec fn reaches(graph: Graph, id: EditId, other: EditId) -> Bool {
+  every set: SpecSet<EditId> {
+    if is_closed(graph, set) and set.has(id) { set.has(other) }
+  }
+}
+
+spec fn is_cycle(graph: Graph, group: [EditId]) -> Bool {
+  every a in group {
+    every b in group { reaches(graph, a, b) }
+  }
+}
+
+spec fn groups_are_cycles(graph: Graph, ran: Map<EditId, Size>) -> Bool {
+  every a: EditId {
+    every b: EditId {
+      if ran.has(a) and ran.get(a) == ran.get(b) { reaches(graph, a, b) }
+    }
+  }
+}
+
+// The edits are in order of their groups' numbers, and then of their ranks. A group's number is the
+// position of its first edit, so a new group's is higher than any before it.
+spec fn is_in_order(ran: [MapEntry<EditId, Size>]) -> Bool {
+  every j in 0..ran.size {
+    ran[j].value <= j and every i in 0..j {
+      ran[i].value < ran[j].value
+        or (ran[i].value == ran[j].value and ran[i].key.rank() < ran[j].key.rank())
+    }
+  }
+}
+
+proof fn order_is_by_group_and_rank(schedule: Schedule, a: EditId, b: EditId) {
+  claim schedule.ran_before(a, b)
+    == (schedule.ran.get(a) is some(a_group)
+      and schedule.ran.get(b) is some(b_group)
+      and (a_group < b_group or (a_group == b_group and a.rank() < b.rank())))
+}
+
+// If we ran two edits in one group, they can't have run `a` without `b` in its group or earlier.
+proof fn groups_match(ours: Schedule, theirs: Schedule, a: EditId, b: EditId) {
+  require every id, needs in ours.committed {
+    not theirs.committed.has(id) or theirs.committed.get(id) == needs
+  }
+
+  claim if ours.ran.has(a)
+      and ours.ran.get(a) == ours.ran.get(b)
+      and theirs.ran.get(a) is some(a_group) {
+    theirs.ran.get(b) is some(b_group) and b_group <= a_group
+  }
+
+  if theirs.ran.get(a) is some(last) {
+    up_to_a = SpecSet.of(theirs.ran.keys())
+      .filter(id => theirs.ran.get(id) is some(group) and group <= last)
+    prove is_closed(ours.committed, up_to_a) and up_to_a.has(a)
+  }
+}
