@@ -39,6 +39,15 @@ pub type Node {
   pub readonly schedule: Schedule = Schedule(),
   pub readonly catalog: Catalog,
 }
+  // The graph that an office runs has just the dependencies that were agreed.
+  claim every id, needs in @schedule.committed {
+    @agreements.get(id) is some(state)
+      and state.outcome is some(agreed)
+      and agreed.dependencies() == needs
+  }
+
+  // Only known edits have agreements, so hearing of a new one never wipes out a promise or a vote.
+  claim every id, _ in @agreements { id.number <= @known[Int(id.author)] }
 
 pub fn Node.new(me: Office, take catalog: Catalog) -> Node { Node { me, catalog } }
 
@@ -139,13 +148,16 @@ fn Node.agree(edit self, from: Office, id: EditId, message: agreement.Message) -
 
 // Adds a settled edit to the graph, and runs whatever that makes ready.
 fn Node.commit(edit self, id: EditId, outcome: Outcome) {
+  proved require @outcome(id) == outcome
+
   _ = @drafts.swap_remove(id)
   _ = @unsettled.swap_remove(id)
   needed = outcome.dependencies()
-  for dependency in needed { @hear_of(dependency) }
   for ready in @schedule.commit(id, needed) {
     if @outcome(ready) is some(:itself(proposal)) { @catalog.apply(proposal.content) }
   }
+
+  for dependency in needed { @hear_of(dependency) }
 }
 
 fn Node.address(self, id: EditId, send: agreement.Send?, sender: Office) -> List<Envelope> {
