@@ -28,12 +28,13 @@ pub fn is_strongly_connected(members: [EditId], edges: [Edge]) -> Bool {
   forward = reached_from(root, edges)
   backward = reached_from(root, reversed)
 
-  // What's outside a closed set can't be reached from outside it by going backward.
+  // A closed set that lacks the root also lacks whatever leads to the root.
   prove every set: SpecSet<EditId> {
     if is_closed(set, edges) and not set.has(root) {
       every id in backward { not set.has(id) }
     }
   } by {
+    // The edits outside the set are closed under the reversed edges.
     spec outside = SpecSet.of([root] + edges.map(edge => edge.0)).difference(set)
     prove is_closed(outside, reversed) and outside.has(root)
   }

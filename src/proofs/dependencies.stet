@@ -139,11 +139,6 @@ proof fn one_came_first(
   require covers(edits, witness, a, for_a) and covers(edits, witness, b, for_b)
 
   claim for_a.has(b) or for_b.has(a)
-
-  if edits[a].keys.first_where(key => edits[b].keys.has(key)) is some(key) {
-    prove names(edits, a, key) and names(edits, b, key)
-    prove witness.saw_first(key, a, b) or witness.saw_first(key, b, a)
-  }
 }
 
 proof fn covers_more(

@@ -31,9 +31,6 @@ pub proof fn offices_run_in_one_order(
   claim theirs.ran_before(first, second)
 
   order_is_by_group_and_rank(ours, first, second)
-  order_is_by_group_and_rank(theirs, first, second)
-  order_is_by_group_and_rank(theirs, second, first)
-  groups_match(ours, theirs, first, second)
   groups_match(ours, theirs, second, first)
   groups_match(theirs, ours, first, second)
 }
