@@ -5,7 +5,7 @@ pub type Term = Text where not it.is_empty()
 
 pub type Change = set(Text) | append(Text) | rename(from: Term, to: Text)
 
-// One change, made to each of the strings that `keys` names.
+// One change, made once to each of the strings that `keys` names.
 pub data Edit { keys: List<Text>, change: Change }
 
 // Two edits conflict if they name the same string.
@@ -28,7 +28,7 @@ pub fn Catalog.apply(edit self, edit_to_run: Edit) {
     edit_to_run.keys.has(key) or @texts.get(key) == (old @texts).get(key)
   }
 
-  for key in edit_to_run.keys {
+  for key in Set.of(edit_to_run.keys) {
     edit text = @texts.get_or_insert(key, "")
     text = edit_to_run.change.applied_to(text)
   }

@@ -19,6 +19,16 @@ test "a rename changes each use of the term, but only in the strings that it nam
   ])
 }
 
+test "an edit that names a string three times changes it once" {
+  long = "a".repeat(5004)
+  catalog = after([
+    Edit { keys: [long, long, long], change: :set(long) },
+    Edit { keys: [long, long, long], change: :rename("aaaaaaa", long) },
+  ])
+
+  expect catalog.texts[long].size == 714 * 5004 + 6
+}
+
 test "a rename conflicts with every string that it names, and no other" {
   rename = Edit { keys: ["title", "help"], change: :rename("cart", "basket") }
   expect conflict(rename, Edit { keys: [each("title", "help")], change: :set("") })
