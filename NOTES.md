@@ -23,3 +23,22 @@ The spec leaves these open. Each says what the program does for now.
 5. Offices that have run the same edits have the same text.
 6. An abandoned edit holds nobody up for good. Offices that are up and can reach a majority settle
    every edit that any of them has heard of.
+
+## Other rules
+- Two edits conflict if they name the same string, so two renames may conflict too.
+- A string that nobody has written is empty, and an edit that names it creates it.
+- A crash loses only the gathering and the ballots that the office had under way. What it has seen,
+  promised, voted for and run survives, and what it had already sent may still arrive.
+- Any office that has heard of an edit takes it over after 6 to 10 round trips with no news of it,
+  and waits longer after each takeover. A round trip is twice `--max-delay`. The edit stays itself
+  if one of the majority that answers has voted for it, and otherwise it becomes a blank.
+- A blank depends on nothing and changes nothing. It still shows in the order that an office ran.
+- An edit at an office that's down is never made and gets no number. The report lists it.
+- Crashing an office that's down, restarting one that's up, or repeating a cut or a mend, does
+  nothing.
+- A script's events may be in any order. Those with the same time happen in the order written.
+- A cut link loses the messages that are on it, and offices don't pass messages on for each other.
+- A run ends once the offices that are up have settled all that they've heard of, or after 1,000
+  round trips in which nothing was settled. Ending with no majority isn't a fault.
+- The graph shows an edit as settled if any office has settled it, even one that's down.
+- Control characters in a string are printed as U+FFFD.
