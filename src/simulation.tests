@@ -1,3 +1,4 @@
+import ./audit
 import ./edits { conflict }
 import ./helpers { append, lisbon, tokyo }
 
@@ -67,8 +68,7 @@ type Move =
 type Moves = List<(u8, Move)> where it.size <= 24
 type Loss = Int where 0 <= it <= 60
 
-// Every edit leaves a mark of its own, so the text shows the order in which they ran. At the end,
-// everything is mended.
+// Every edit leaves a mark of its own, so the text shows the order in which they ran.
 fn story_of(moves: Moves) -> Story {
   var events = List<Event>(), time: Size = 0
   for at, (pause, move) in moves {
@@ -86,6 +86,13 @@ fn story_of(moves: Moves) -> Story {
     events.push(Event { time, action })
   }
 
+  Story { events }
+}
+
+// The same story, with everything mended at the end.
+fn mended(story: Story) -> Story {
+  var events = story.events
+  time = events.last()?.time else 0
   for office in Office.all {
     events.push(Event { time: time + 2000, action: :restart(office) })
     for other in Office.all {
@@ -145,9 +152,86 @@ test "the rules hold in any story, on any network" (
   duplicates: network.Percent,
 ) {
   conditions = Conditions { seed, loss, duplicates, max_delay: 100 }
-  done = run(story_of(moves), conditions, (now, step) => {
+  done = run(mended(story_of(moves)), conditions, (now, step) => {
     if step is :delivered(envelope) { expect_nothing_ran_early(now.node(envelope.to)) }
   })
 
   expect_rules_at_the_end(done)
+}
+
+// Rule 6 asks nothing of an office that's down or alone. The others have to finish without it.
+fn expect_the_rest_finished(done: Simulation) {
+  up = done.offices_up()
+  in_touch = up.filter(a => up.any(b => a != b and done.network.is_linked(a, b)))
+  heard_of = done.made.keys()
+    .filter(id => in_touch.any(office => id.number <= done.node(office).known[Int(id.author)]))
+  expect done.made.all((id, _) => heard_of.has(id) or not in_touch.has(id.author))
+
+  for office in in_touch {
+    node = done.node(office)
+    first = done.node(in_touch[0])
+    expect Set.of(node.schedule.ran.keys()) == Set.of(heard_of)
+    expect heard_of.all(
+      id => node.outcome(id) is not none and node.outcome(id) == first.outcome(id)
+    )
+    expect node.catalog == first.catalog
+  }
+
+  // An office that was left behind is only behind.
+  expect audit.faults(done) == []
+}
+
+// What goes wrong for good. Each leaves a majority that can talk.
+type Outage = office_lost | link_lost | office_isolated
+
+fn Outage.actions(self, office: Office) -> List<Action> {
+  others = Office.all.filter(other => other != office)
+  match self {
+    :office_lost => [:crash(office)]
+    :link_lost => [:cut(others[0], others[1])]
+    :office_isolated => others.map(other => Action.cut(office, other))
+  }
+}
+
+test "a majority finishes, though an office never comes back or a link stays cut" (
+  moves: Moves,
+  start: u8,
+  office: Office,
+  seed: Int,
+  loss: Loss,
+  duplicates: network.Percent,
+) {
+  // The outage begins at one of the story's events, or just after it, and is never undone.
+  story = story_of(moves)
+  time = if moves.is_empty() { 0 } else { story.events[start % moves.size].time + start }
+  outage = each(Outage.all).actions(office)
+  lasting = mended(story).events.filter(event => match event.action {
+    :restart(which) => not outage.has(:crash(which))
+    :mend(a, b) => not outage.has(:cut(a, b)) and not outage.has(:cut(b, a))
+    :make(_, _) | :crash(_) | :cut(_, _) => true
+  })
+
+  events = lasting + outage.map(action => Event { time, action })
+  conditions = Conditions { seed, loss, duplicates, max_delay: 100 }
+  expect_the_rest_finished(run(Story { events }, conditions, (_, _) => {}))
+}
+
+test "whoever can reach a majority finishes, however a story ends" (
+  moves: Moves,
+  seed: Int,
+  loss: Loss,
+  duplicates: network.Percent,
+) {
+  conditions = Conditions { seed, loss, duplicates, max_delay: 100 }
+  expect_the_rest_finished(run(story_of(moves), conditions, (_, _) => {}))
+}
+
+test "the offices on either side of a cut link hear of each other's edits through the third" {
+  done = play([
+    (0, :cut(:lisbon, :tokyo)),
+    (0, :make(:lisbon, append("title", "L"))),
+    (1000, :make(:tokyo, append("title", "T"))),
+  ])
+
+  expect done.titles() == ["LT", "LT", "LT"]
 }
