@@ -29,9 +29,11 @@ The spec leaves these open. Each says what the program does for now.
 - A string that nobody has written is empty, and an edit that names it creates it.
 - A crash loses only the gathering and the ballots that the office had under way. What it has seen,
   promised, voted for and run survives, and what it had already sent may still arrive.
-- Any office that has heard of an edit takes it over after 6 to 10 round trips with no news of it,
-  and waits longer after each takeover. A round trip is twice `--max-delay`. The edit stays itself
-  if one of the majority that answers has voted for it, and otherwise it becomes a blank.
+- Each office checks its unsettled edits once a round trip, which is twice `--max-delay`. It takes
+  one over at the 6th check in a row with no news of it in Lisbon, the 8th in Nairobi and the 10th
+  in Tokyo, so after at least 5, 7 or 9 round trips. It waits one more after each takeover.
+- An edit that's taken over gets the latest vote of the majority that answers, or a blank if they
+  have none. So one that a majority has voted for as its author proposed it stays itself.
 - A blank depends on nothing and changes nothing. It still shows in the order that an office ran.
 - An edit at an office that's down is never made and gets no number. The report lists it.
 - Crashing an office that's down, restarting one that's up, or repeating a cut or a mend, does

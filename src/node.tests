@@ -121,3 +121,49 @@ test "an office on its own settles nothing" {
   studio.wait([:lisbon])
   expect studio.nodes[0].outcome(lisbon(1)) is none
 }
+
+// Counts an office's ticks up to its next takeover. All that it sends is lost.
+fn ticks_to_takeover(edit node: Node) -> Int {
+  var ticks = 1
+  while not node.tick().any(sent => sent.message is :agree(_, :prepare(_))) { ticks += 1 }
+  ticks
+}
+
+test "an office takes over at its own quiet check, counts from the latest news, and backs off" {
+  (office, checks) = each((Office.lisbon, 6), (Office.nairobi, 8), (Office.tokyo, 10))
+  id = if office == :lisbon { tokyo(1) } else { lisbon(1) }
+  var node = Node(office, Catalog {})
+  _ = node.receive(id.author, :gather(id, append("title")))
+  if each(false, true) {
+    for _ in 1..checks {
+      expect node.tick().all(sent => sent.message is :heartbeat(_))
+    }
+
+    _ = node.receive(id.author, :gather(id, append("title")))
+  }
+
+  for takeovers in 0..3 {
+    expect ticks_to_takeover(edit node) == checks + takeovers
+    node.crash()
+  }
+}
+
+test "an edit stays itself though any four of the messages about it are lost" {
+  lost = [each(0..8), each(0..8), each(0..8), each(0..8)]
+  var studio = Studio {}, count = 0
+  studio.make(:tokyo, append("title"))
+  for _ in 0..20 {
+    for edit node in studio.nodes { studio.mail.append(node.tick()) }
+    while not studio.mail.is_empty() {
+      envelope = studio.mail.remove(0)
+      if envelope.message is not :heartbeat(_) {
+        count += 1
+        if lost.has(count - 1) { continue }
+      }
+
+      studio.deliver(envelope)
+    }
+  }
+
+  for node in studio.nodes { expect node.outcome(tokyo(1)) is some(:itself(_)) }
+}

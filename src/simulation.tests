@@ -1,4 +1,5 @@
 import ./audit
+import ./blanks { Onlooker }
 import ./edits { conflict }
 import ./helpers { append, lisbon, tokyo }
 
@@ -116,6 +117,18 @@ fn expect_nothing_ran_early(node: Node) {
   }
 }
 
+// Plays a story, and checks at each step that nothing runs early or is blanked without cause.
+fn watched(story: Story, seed: Int, loss: Loss, duplicates: network.Percent) -> Simulation {
+  var onlooker = Onlooker()
+  done = run(story, Conditions { seed, loss, duplicates, max_delay: 100 }, (now, step) => {
+    if step is :delivered(envelope) { expect_nothing_ran_early(now.node(envelope.to)) }
+    onlooker.see(now, step)
+  })
+
+  onlooker.expect_blanks_had_cause(done)
+  done
+}
+
 fn expect_rules_at_the_end(done: Simulation) {
   for id, content in done.made {
     outcome = done.node(:lisbon).outcome(id)
@@ -151,12 +164,7 @@ test "the rules hold in any story, on any network" (
   loss: Loss,
   duplicates: network.Percent,
 ) {
-  conditions = Conditions { seed, loss, duplicates, max_delay: 100 }
-  done = run(mended(story_of(moves)), conditions, (now, step) => {
-    if step is :delivered(envelope) { expect_nothing_ran_early(now.node(envelope.to)) }
-  })
-
-  expect_rules_at_the_end(done)
+  expect_rules_at_the_end(watched(mended(story_of(moves)), seed, loss, duplicates))
 }
 
 // Rule 6 asks nothing of an office that's down or alone. The others have to finish without it.
@@ -212,8 +220,7 @@ test "a majority finishes, though an office never comes back or a link stays cut
   })
 
   events = lasting + outage.map(action => Event { time, action })
-  conditions = Conditions { seed, loss, duplicates, max_delay: 100 }
-  expect_the_rest_finished(run(Story { events }, conditions, (_, _) => {}))
+  expect_the_rest_finished(watched(Story { events }, seed, loss, duplicates))
 }
 
 test "whoever can reach a majority finishes, however a story ends" (
@@ -222,8 +229,7 @@ test "whoever can reach a majority finishes, however a story ends" (
   loss: Loss,
   duplicates: network.Percent,
 ) {
-  conditions = Conditions { seed, loss, duplicates, max_delay: 100 }
-  expect_the_rest_finished(run(story_of(moves), conditions, (_, _) => {}))
+  expect_the_rest_finished(watched(story_of(moves), seed, loss, duplicates))
 }
 
 test "the offices on either side of a cut link hear of each other's edits through the third" {
@@ -234,4 +240,37 @@ test "the offices on either side of a cut link hear of each other's edits throug
   ])
 
   expect done.titles() == ["LT", "LT", "LT"]
+}
+
+test "with no loss, an edit stays itself if its author has a partner for two round trips" (
+  moves: Moves,
+  seed: Int,
+  duplicates: network.Percent,
+) {
+  var made_at = Map<EditId, Int>(), partners = Map<EditId, List<Office>>()
+  conditions = Conditions { seed, duplicates, max_delay: 100 }
+  done = run(mended(story_of(moves)), conditions, (now, _) => {
+    for id, _ in now.made {
+      if now.now > made_at.get_or_insert(id, now.now) + 400 { continue }
+      edit offices = partners.get_or_insert(id, copy Office.all)
+      offices.retain(other => other != id.author and now.network.is_linked(id.author, other))
+      offices.retain(other => not now.down.has(other) and not now.down.has(id.author))
+    }
+  })
+
+  for id, offices in partners {
+    if not offices.is_empty() { expect done.node(:lisbon).outcome(id) is some(:itself(_)) }
+  }
+}
+
+// How many of 600 edits become blanks, with no crash and no cut link.
+fn blanks_at(loss: Loss) -> Int {
+  events = List.filled_by(600, n => (Size(n * 30), Action.make(Office.all[n % 3], append("{n}"))))
+  done = play(events, Conditions { loss })
+  done.made.count((id, _) => done.node(:lisbon).outcome(id) == :blank)
+}
+
+test "it takes heavy loss to blank even a few of a live author's edits" {
+  expect blanks_at(20) == 0
+  expect blanks_at(50) <= 12
 }
