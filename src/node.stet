@@ -46,6 +46,8 @@ pub type Node {
       and agreed.dependencies() == needs
   }
 
+  claim @schedule.is_prompt()
+
   // Only known edits have agreements, so hearing of a new one never wipes out a promise or a vote.
   claim every id, _ in @agreements { id.number <= @known[Int(id.author)] }
 

@@ -8,13 +8,15 @@ import graph
 import ./cycles
 import ./offices { EditId }
 
+type Waiters = Map<EditId, List<EditId>>
+
 pub type Schedule {
   // The dependencies of each committed edit.
   pub readonly committed: Map<EditId, List<EditId>> = Map(),
   // The edits that have run, in order, each with the number of its group.
   pub readonly ran: Map<EditId, Size> = Map(),
   // For an edit that isn't committed, the edits that were last found to be waiting for it.
-  waiters: Map<EditId, List<EditId>> = Map(),
+  waiters: Waiters = Map(),
 }
   // Whatever has run is committed, and so is all that it depends on, in its group or an earlier
   // one.
@@ -26,11 +28,27 @@ pub type Schedule {
   claim groups_are_cycles(@committed, @ran)
   claim is_in_order(@ran.entry_list())
 
-pub fn Schedule.new() -> Schedule { Schedule {} }
+// Each committed edit has run, or else is filed under an uncommitted one that it depends on. This
+// isn't a claim on the type, since it's false while `commit` is calling its helpers.
+pub spec fn Schedule.is_prompt(self) -> Bool {
+  opaque
+  waits_are_real(@committed, @waiters) and every id: EditId {
+    if @committed.has(id) { @ran.has(id) or is_filed(@waiters, id) }
+  }
+}
+
+pub fn Schedule.new() -> Schedule {
+  claim result.committed.is_empty() and result.ran.is_empty() and result.is_prompt()
+
+  Schedule {}
+}
 
 // Adds a committed edit, and returns the edits that can now run, in order.
 pub fn Schedule.commit(edit self, id: EditId, dependencies: [EditId]) -> List<EditId> {
   require not @committed.has(id)
+  proved require @is_prompt()
+
+  claim @is_prompt()
 
   // What has run stays as it was, and each edit that's returned runs for the first time.
   claim @ran.keys() == (old @ran).keys() + result
@@ -41,39 +59,92 @@ pub fn Schedule.commit(edit self, id: EditId, dependencies: [EditId]) -> List<Ed
   @committed[id] = dependencies
   var candidates = @waiters.swap_remove(id) else []
   candidates.push(id)
+  prove waits_are_real(@committed, @waiters)
+  prove every candidate in candidates { reaches(@committed, candidate, id) }
+  prove every other: EditId {
+    if @committed.has(other) {
+      @ran.has(other) or is_filed(@waiters, other) or candidates.has(other)
+    }
+  }
 
   // Whatever waited for this edit now waits for what it does, and needs no search of its own.
   if @missing_for(id) is some(missing) {
-    @wait_for(missing, candidates)
+    wait_for(edit @waiters, missing, candidates)
     return []
   }
 
   var ready = List<EditId>()
-  for candidate in candidates {
+  for at, candidate in candidates {
+    invariant @ran.keys() == (old @ran).keys() + ready
+    invariant waits_are_real(@committed, @waiters)
+    invariant every other: EditId {
+      if @committed.has(other) {
+        @ran.has(other) or is_filed(@waiters, other) or candidates[at..].has(other)
+      }
+    }
+
     if @ran.has(candidate) { continue }
     if @missing_for(candidate) is some(missing) {
-      @wait_for(missing, [candidate])
+      wait_for(edit @waiters, missing, [candidate])
       continue
     }
 
-    for group in @groups_for(candidate) {
-      @run(group)
-      ready.extend(group)
-    }
+    ready.append(@run_through(candidate))
   }
 
   ready
 }
 
-fn Schedule.wait_for(edit self, missing: EditId, take ids: List<EditId>) {
-  edit waiting = @waiters.get_or_insert(missing, [])
+fn wait_for(edit waiters: Waiters, missing: EditId, take ids: List<EditId>) {
+  claim every cause: EditId {
+    every id: EditId {
+      waits(waiters, id, cause)
+        == (waits(old waiters, id, cause) or (cause == missing and (old ids).has(id)))
+    }
+  }
+
+  edit waiting = waiters.get_or_insert(missing, [])
   if waiting.size < ids.size { swap(edit waiting, edit ids) }  // Only the shorter list is copied.
   waiting.append(ids)
 }
 
+// Runs an edit that has nothing missing, after all that it still needs. Returns them in order.
+fn Schedule.run_through(edit self, id: EditId) -> List<EditId> {
+  claim @ran.has(id) and @ran.keys() == (old @ran).keys() + result
+  claim identical(@committed, old @committed) and identical(@waiters, old @waiters)
+
+  var ready = List<EditId>()
+  for group in @groups_for(id) {
+    @run(group)
+    ready.extend(group)
+  }
+
+  if not @ran.has(id) {
+    panic("an edit that's ready is in none of the groups that were found")
+  }
+
+  ready
+}
+
 // The nearest edit that `id` depends on, directly or not, and that isn't committed.
 pub fn Schedule.missing_for(self, id: EditId) -> EditId? {
-  graph.first_reachable([id], other => not @committed.has(other), other => @still_needed_by(other))
+  claim if result is some(missing) {
+    not @committed.has(missing) and reaches(@committed, id, missing)
+  }
+
+  if not @committed.has(id) { return id }
+  var reached = Set.of([id]), at: Size = 0
+  while at < reached.size {
+    invariant every other in reached { reaches(@committed, id, other) }
+
+    needed = @still_needed_by(reached.key_at(at))
+    prove every need in needed { reaches(@committed, id, need) }
+    if needed.first_where(need => not @committed.has(need)) is some(missing) { return missing }
+    reached.extend(needed)
+    at += 1
+  }
+
+  none
 }
 
 // The dependencies of a committed edit that haven't run.
@@ -91,7 +162,7 @@ fn Schedule.groups_for(self, id: EditId) -> List<List<EditId>> {
 
 fn Schedule.run(edit self, group: [EditId]) {
   claim @ran.keys() == (old @ran).keys() + group
-  claim identical(@committed, old @committed)
+  claim identical(@committed, old @committed) and identical(@waiters, old @waiters)
 
   if not @may_run(group) { panic("a group was found that may not run") }
   number = @ran.size

@@ -13,6 +13,21 @@ pub proof fn waits_for_every_dependency(schedule: Schedule, path: [EditId]) {
   prove every i in 0..path.size { schedule.ran.has(path[i]) }
 }
 
+// An edit runs as soon as all that it depends on, directly or not, is committed. That's so if it's
+// one of some committed edits that depend on nothing but each other.
+pub proof fn runs_once_ready(schedule: Schedule, ready: SpecSet<EditId>, id: EditId) {
+  require schedule.is_prompt() and ready.has(id)
+  require every member: EditId {
+    if ready.has(member) {
+      schedule.committed.get(member) is some(needs) and every need in needs { ready.has(need) }
+    }
+  }
+
+  claim schedule.ran.has(id)
+
+  prove is_closed(schedule.committed, ready)
+}
+
 // Take two offices that agree on the edits that both have committed, and two edits of which one
 // depends on the other. If one office ran `first` before `second`, the other can only do the same.
 pub proof fn offices_run_in_one_order(
@@ -63,6 +78,22 @@ spec fn is_closed(graph: Graph, set: SpecSet<EditId>) -> Bool {
 spec fn reaches(graph: Graph, id: EditId, other: EditId) -> Bool {
   every set: SpecSet<EditId> {
     if is_closed(graph, set) and set.has(id) { set.has(other) }
+  }
+}
+
+spec fn waits(waiters: Waiters, id: EditId, cause: EditId) -> Bool {
+  waiters.get(cause) is some(ids) and ids.has(id)
+}
+
+spec fn is_filed(waiters: Waiters, id: EditId) -> Bool {
+  any cause: EditId { waits(waiters, id, cause) }
+}
+
+spec fn waits_are_real(graph: Graph, waiters: Waiters) -> Bool {
+  every id: EditId {
+    every cause: EditId {
+      if waits(waiters, id, cause) { not graph.has(cause) and reaches(graph, id, cause) }
+    }
   }
 }
 
