@@ -1,5 +1,7 @@
 // The rules that each office follows. A node has no clock and no network: it's given an edit, a
 // message or a tick, and returns the messages to send.
+part proofs/node
+
 import ./agreement { Agreement, Outcome, Proposal }
 import ./dependencies { Gathering, Witness }
 import ./edits { Catalog, Edit }
@@ -38,6 +40,9 @@ pub type Node {
   pub readonly unsettled: Map<EditId, Size> = Map(),
   pub readonly schedule: Schedule = Schedule(),
   pub readonly catalog: Catalog,
+  // The text that it started with, and the outcomes that it has run since.
+  pub readonly start: ProofOnly<Catalog>,
+  pub readonly log: ProofOnly<List<Outcome>> = proof_only([]),
 }
   // The graph that an office runs has just the dependencies that were agreed.
   claim every id, needs in @schedule.committed {
@@ -46,12 +51,25 @@ pub type Node {
       and agreed.dependencies() == needs
   }
 
+  // Each edit that's settled here is in the graph, and so runs as soon as it can.
+  claim every id, state in @agreements { state.outcome is none or @schedule.committed.has(id) }
   claim @schedule.is_prompt()
+  claim every id: EditId {
+    @unsettled.has(id) == (@agreements.has(id) and not @schedule.committed.has(id))
+  }
+
+  // Its text is the starting text, with each edit applied as it was agreed, in the order run.
+  claim is_log_of(@log, @schedule.ran.keys(), @agreements)
+  claim is_replay(@catalog, @start, @log)
 
   // Only known edits have agreements, so hearing of a new one never wipes out a promise or a vote.
   claim every id, _ in @agreements { id.number <= @known[Int(id.author)] }
 
-pub fn Node.new(me: Office, take catalog: Catalog) -> Node { Node { me, catalog } }
+pub fn Node.new(me: Office, take catalog: Catalog) -> Node {
+  claim result.me == me and identical(result.start, catalog)
+
+  Node { me, start: proof_only(catalog), catalog }
+}
 
 // What the edit has been settled as, if this office knows.
 pub fn Node.outcome(self, id: EditId) -> Outcome? { (try @agreements.get(id)).outcome }
@@ -142,24 +160,37 @@ fn Node.add_conflicts(edit self, from: Office, id: EditId, conflicts: [EditId]) 
 
 fn Node.agree(edit self, from: Office, id: EditId, message: agreement.Message) -> List<Envelope> {
   @hear_of(id)
-  send = @agreements[id].receive(from, message)
+  send = @advance(from, id, message)
   if send is not none { @note_news(id) }  // A message from a ballot that has lost isn't news.
-  if @unsettled.has(id) and @outcome(id) is some(outcome) { @commit(id, outcome) }
   @address(id, send, from)
 }
 
-// Adds a settled edit to the graph, and runs whatever that makes ready.
-fn Node.commit(edit self, id: EditId, outcome: Outcome) {
-  proved require @outcome(id) == outcome
-
+// Gives a message to an edit's agreement. If that settles the edit, it joins the graph, and
+// whatever that makes ready runs.
+fn Node.advance(
+  edit self,
+  from: Office,
+  id: EditId,
+  message: agreement.Message,
+) -> agreement.Send? {
+  send = @agreements[id].receive(from, message)
+  if not @unsettled.has(id) { return send }
+  outcome = copy @agreements[id].outcome else return send
   _ = @drafts.swap_remove(id)
   _ = @unsettled.swap_remove(id)
   needed = outcome.dependencies()
-  for ready in @schedule.commit(id, needed) {
-    if @outcome(ready) is some(:itself(proposal)) { @catalog.apply(proposal.content) }
+  ready = @schedule.commit(id, needed)
+  for at, next in ready {
+    invariant is_log_of(@log, (old @schedule).ran.keys() + ready[..at], @agreements)
+    invariant is_replay(@catalog, @start, @log)
+
+    agreed = @agreements[next].outcome else panic("{next} ran before it was settled")
+    if agreed is :itself(proposal) { @catalog.apply(proposal.content) }
+    @log = proof_only(@log + [agreed])
   }
 
   for dependency in needed { @hear_of(dependency) }
+  send
 }
 
 fn Node.address(self, id: EditId, send: agreement.Send?, sender: Office) -> List<Envelope> {
