@@ -39,18 +39,31 @@ type Attempt =
 
 // Everything but `attempt` survives a crash.
 pub type Agreement {
-  me: Office,
-  author: Office,
+  pub readonly me: Office,
+  pub readonly author: Office,
   pub readonly promised: Ballot = 0,
   vote: Vote? = none,
   pub readonly outcome: Outcome? = none,
   attempt: Attempt = :idle,
+  // Every vote that this office has cast, and all that it has been asked to open with.
+  pub readonly votes: ProofOnly<List<Vote>> = proof_only([]),
+  pub readonly offers: ProofOnly<List<Proposal>> = proof_only([]),
 }
+  // It holds its latest vote, which is in no higher ballot than it has promised.
+  claim every cast in @votes { cast.ballot <= ballot_of(@vote) }
+  claim if @vote is some(cast) { cast.ballot <= @promised and @votes.has(cast) }
+
+  // It asks only for votes that it has cast itself.
+  claim if @attempt is :proposing(_, outcome) { @votes.has(Vote { ballot: @promised, outcome }) }
 
 pub fn Agreement.new(me: Office, author: Office) -> Agreement { Agreement { me, author } }
 
 // Proposes the edit as itself. Only its author may, just once, and only until it's taken over.
 pub fn Agreement.open(edit self, take proposal: Proposal) -> Send? {
+  claim @is_step_from(old self, none) and @may_send(result)
+  claim @offers == old @offers + [old proposal] and @outcome == old @outcome
+
+  @offers = proof_only(@offers + [proposal])
   if @me != @author or @promised > 0 or @vote is not none or @outcome is not none { return none }
   @propose(:itself(Frozen.of(proposal)))
 }
@@ -58,6 +71,9 @@ pub fn Agreement.open(edit self, take proposal: Proposal) -> Send? {
 // Begins a ballot that's higher than any that this office has seen. The offices' ballots are
 // interleaved, so no two use the same one.
 pub fn Agreement.take_over(edit self) -> Send? {
+  claim @is_step_from(old self, none) and @may_send(result)
+  claim @offers == old @offers and @outcome == old @outcome
+
   if @outcome is not none { return none }
   @promised = (@round() + 1) * Office.all.size + Int(@me)
   @attempt = :preparing([@me], @vote)
@@ -69,6 +85,8 @@ pub fn Agreement.round(self) -> Int { @promised / Office.all.size }
 
 // What this office is asking the others for, if anything. It's safe to send any number of times.
 pub fn Agreement.request(self) -> Send? {
+  claim @may_send(result)
+
   match @attempt {
     :idle => none
     :preparing(_, _) => :to_others(:prepare(@promised))
@@ -76,9 +94,16 @@ pub fn Agreement.request(self) -> Send? {
   }
 }
 
-pub fn Agreement.crash(edit self) { @attempt = :idle }
+pub fn Agreement.crash(edit self) {
+  claim @is_step_from(old self, none) and @remembers(old self)
+
+  @attempt = :idle
+}
 
 pub fn Agreement.receive(edit self, from: Office, message: Message) -> Send? {
+  claim @is_step_from(old self, Sent { from, message }) and @may_send(result)
+  claim @offers == old @offers
+
   // A settled edit stays as it was settled.
   claim if old @outcome is not none { @outcome == old @outcome }
 
@@ -93,7 +118,8 @@ pub fn Agreement.receive(edit self, from: Office, message: Message) -> Send? {
     }
     :accept(vote) if vote.ballot >= @promised => {
       @follow(vote.ballot)
-      @vote = vote
+      @cast(vote)
+      proof copying_is_a_step(old self, self, from, vote)
       :to_sender(:accepted(vote.ballot))
     }
     :promise(ballot, vote) if ballot == @promised => @count_promise(from, vote)
@@ -109,17 +135,33 @@ pub fn Agreement.receive(edit self, from: Office, message: Message) -> Send? {
 
 // Promises a ballot. If it's a new one, that ends this office's own attempt.
 fn Agreement.follow(edit self, ballot: Ballot) {
+  proved require ballot >= @promised
+
   if ballot > @promised { @attempt = :idle }
   @promised = ballot
 }
 
+fn Agreement.cast(edit self, vote: Vote) {
+  proved require vote.ballot == @promised
+
+  @vote = vote
+  @votes = proof_only(@votes + [vote])
+}
+
 fn Agreement.count_promise(edit self, from: Office, vote: Vote?) -> Send? {
+  claim @is_step_from(old self, Sent { from, message: :promise(@promised, vote) })
+
   :preparing(earlier_promisers, earlier_vote) = @attempt else return none
   promisers = earlier_promisers + [from]
   latest = later(earlier_vote, vote)
-  if is_majority(promisers) { return @propose(latest?.outcome else :blank) }
-  @attempt = :preparing(promisers, latest)
-  none
+  if not is_majority(promisers) {
+    @attempt = :preparing(promisers, latest)
+    return none
+  }
+
+  send = @propose(latest?.outcome else :blank)
+  proof proposing_is_a_step(old self, self, from, vote, promisers)
+  send
 }
 
 fn later(a: Vote?, b: Vote?) -> Vote? {
@@ -128,12 +170,16 @@ fn later(a: Vote?, b: Vote?) -> Vote? {
 
 // The proposer votes first. That vote survives a crash, so a ballot never has a second proposal.
 fn Agreement.propose(edit self, outcome: Outcome) -> Send? {
-  @vote = Vote { ballot: @promised, outcome }
+  @cast(Vote { ballot: @promised, outcome })
   @attempt = :proposing([@me], outcome)
   @request()
 }
 
 fn Agreement.count_vote(edit self, from: Office) -> Send? {
+  proved require @outcome is none
+
+  claim @is_step_from(old self, Sent { from, message: :accepted(@promised) })
+
   :proposing(earlier_voters, outcome) = copy @attempt else return none
   voters = earlier_voters + [from]
   if not is_majority(voters) {
@@ -142,6 +188,7 @@ fn Agreement.count_vote(edit self, from: Office) -> Send? {
   }
 
   @settle(outcome)
+  proof settling_is_a_step(old self, self, from, voters)
   :to_others(:commit(outcome))
 }
 
