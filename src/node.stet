@@ -2,7 +2,7 @@
 // message or a tick, and returns the messages to send.
 part proofs/node
 
-import ./agreement { Agreement, Outcome, Proposal }
+import ./agreement { Agreement, Outcome, Proposal, Sent }
 import ./dependencies { Gathering, Witness }
 import ./edits { Catalog, Edit }
 import ./offices { EditId, Office }
@@ -67,6 +67,7 @@ pub type Node {
 
 pub fn Node.new(me: Office, take catalog: Catalog) -> Node {
   claim result.me == me and identical(result.start, catalog)
+  claim every id: EditId { identical(result.agreement(id), Agreement(me, id.author)) }
 
   Node { me, start: proof_only(catalog), catalog }
 }
@@ -78,6 +79,8 @@ pub fn Node.next_id(self) -> EditId { EditId { number: @known[Int(@me)] + 1, aut
 
 // Makes an edit, whose id is the one that `next_id` gave.
 pub fn Node.make(edit self, content: Edit) -> List<Envelope> {
+  claim @keeps_agreements(old self) and @may_send(result)
+
   id = @next_id()
   @hear_of(id)
   var draft = Draft { content }
@@ -87,6 +90,8 @@ pub fn Node.make(edit self, content: Edit) -> List<Envelope> {
 }
 
 pub fn Node.receive(edit self, from: Office, message: Message) -> List<Envelope> {
+  claim @has_heard(old self, from, message) and @may_send(result)
+
   match message {
     :gather(id, content) => {
       @hear_of(id)
@@ -96,7 +101,7 @@ pub fn Node.receive(edit self, from: Office, message: Message) -> List<Envelope>
     :conflicts(id, conflicts) => @add_conflicts(from, id, conflicts)
     :agree(id, step) => @agree(from, id, step)
     :heartbeat(known) => {
-      for author in Office.all { @hear_of(EditId { number: known[Int(author)], author }) }
+      @hear_of_all(Office.all.map(author => EditId { number: known[Int(author)], author }))
       []
     }
   }
@@ -106,21 +111,47 @@ pub fn Node.receive(edit self, from: Office, message: Message) -> List<Envelope>
 // an office catches up, since one that has settled an edit answers a takeover with the outcome.
 // Ticks should be about one round trip apart. If they aren't, more edits become blanks.
 pub fn Node.tick(edit self) -> List<Envelope> {
+  claim @has_moved_on(old self) and @may_send(result)
+
   var sent = @to_others(:heartbeat(@known))
+  proof standing_still(self)
   for id in @unsettled.keys() {
+    invariant @has_moved_on(old self) and @may_send(sent)
+
     @unsettled[id] += 1
-    if @unsettled[id] >= ticks_to_repeat { sent.append(@chase(id)) }
+    if @unsettled[id] < ticks_to_repeat { continue }
+    spec before = self
+    requests = @chase(id)
+    proof moves_join(old self, before, self, sent)
+    sent.append(requests)
   }
 
   sent
 }
 
 pub fn Node.crash(edit self) {
+  claim @has_moved_on(old self)
+
+  // What it has seen, promised, voted for and run survives.
+  claim every id: EditId { @agreement(id).remembers((old self).agreement(id)) }
+  claim identical(self, Node { ..old self, drafts: @drafts, agreements: @agreements })
+
   @drafts.clear()
-  for id, _ in @unsettled { @agreements[id].crash() }
+  for id, _ in @unsettled {
+    invariant every other: EditId {
+      @agreements.has(other) == (old @agreements).has(other)
+        and @agreement(other).remembers((old self).agreement(other))
+        and @agreement(other).is_step_from((old self).agreement(other), none)
+        and (not _rest.has(other) or identical(@agreement(other), (old self).agreement(other)))
+    }
+
+    @agreements[id].crash()
+  }
 }
 
 fn Node.chase(edit self, id: EditId) -> List<Envelope> {
+  claim @has_moved_on(old self) and @may_send(result)
+
   if @drafts.get(id) is some(draft) { return @to_others(:gather(id, draft.content)) }
   if @agreements[id].request() is some(request) { return @address(id, request, @me) }
   if @unsettled[id] < patience(@me, @agreements[id].round()) { return [] }
@@ -139,6 +170,8 @@ fn Node.note_news(edit self, id: EditId) {
 
 // Edits are numbered with no gaps, so hearing of one means that its author's earlier ones exist.
 fn Node.hear_of(edit self, id: EditId) {
+  claim @keeps_agreements(old self)
+
   edit known = @known[Int(id.author)]
   while known < id.number {
     known += 1
@@ -148,7 +181,19 @@ fn Node.hear_of(edit self, id: EditId) {
   }
 }
 
+fn Node.hear_of_all(edit self, ids: [EditId]) {
+  claim @keeps_agreements(old self)
+
+  for id in ids {
+    invariant @keeps_agreements(old self)
+
+    @hear_of(id)
+  }
+}
+
 fn Node.add_conflicts(edit self, from: Office, id: EditId, conflicts: [EditId]) -> List<Envelope> {
+  claim @has_moved_on(old self) and @may_send(result)
+
   edit draft = @drafts.get(id) else return []
   draft.gathering.add(from, conflicts)
   found = draft.gathering.dependencies() else return []
@@ -159,6 +204,8 @@ fn Node.add_conflicts(edit self, from: Office, id: EditId, conflicts: [EditId]) 
 }
 
 fn Node.agree(edit self, from: Office, id: EditId, message: agreement.Message) -> List<Envelope> {
+  claim @has_heard(old self, from, :agree(id, message)) and @may_send(result)
+
   @hear_of(id)
   send = @advance(from, id, message)
   if send is not none { @note_news(id) }  // A message from a ballot that has lost isn't news.
@@ -173,6 +220,8 @@ fn Node.advance(
   id: EditId,
   message: agreement.Message,
 ) -> agreement.Send? {
+  claim @has_heard(old self, from, :agree(id, message)) and @agreement(id).may_send(result)
+
   send = @agreements[id].receive(from, message)
   if not @unsettled.has(id) { return send }
   outcome = copy @agreements[id].outcome else return send
@@ -189,11 +238,13 @@ fn Node.advance(
     @log = proof_only(@log + [agreed])
   }
 
-  for dependency in needed { @hear_of(dependency) }
+  @hear_of_all(needed)
   send
 }
 
 fn Node.address(self, id: EditId, send: agreement.Send?, sender: Office) -> List<Envelope> {
+  claim if @agreement(id).may_send(send) { @may_send(result) }
+
   match send {
     none => []
     some(:to_sender(message)) => [Envelope { from: @me, to: sender, message: :agree(id, message) }]
@@ -202,5 +253,7 @@ fn Node.address(self, id: EditId, send: agreement.Send?, sender: Office) -> List
 }
 
 fn Node.to_others(self, message: Message) -> List<Envelope> {
+  claim every sent in result { sent.from == @me and sent.message == message }
+
   Office.all.filter(office => office != @me).map(to => Envelope { from: @me, to, message })
 }

@@ -107,6 +107,8 @@ pub proof fn step_keeps_its_word(before: Agreement, after: Agreement, heard: Sen
 }
 
 pub proof fn staying_is_a_step(member: Agreement, heard: Sent?) {
+  about member.is_step_from(member, heard)
+
   claim member.is_step_from(member, heard)
 }
 
