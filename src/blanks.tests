@@ -29,7 +29,7 @@ pub type Onlooker {
 pub fn Onlooker.new() -> Onlooker { Onlooker {} }
 
 pub fn Onlooker.see(edit self, now: Simulation, step: Step) {
-  for id, _ in now.made {
+  for id, _ in now.cluster.made {
     if step == :acted(:crash(id.author)) { @orphans.add(id) }
     for office in Office.all {
       if id.number <= now.node(office).known[Int(id.author)] {
@@ -59,8 +59,8 @@ fn Onlooker.expect_cause(edit self, now: Simulation, taker: Office, id: EditId) 
 }
 
 pub fn Onlooker.expect_blanks_had_cause(self, done: Simulation) {
-  for id, _ in done.made {
-    if done.nodes.any(node => node.outcome(id) == :blank) {
+  for id, _ in done.cluster.made {
+    if done.cluster.nodes.any(node => node.outcome(id) == :blank) {
       expect @taken_over.has(id) and not @seconded.has(id)
     }
   }

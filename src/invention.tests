@@ -23,7 +23,8 @@ test "an invented story ends with every edit run, and one text" (seed: Int) {
   story = invent(Recipe { seed, edits: 40, strings: 4, crashes: 2, cuts: 2 })
   done = simulation.run(story, Conditions { seed, loss: 20, duplicates: 10 }, (_, _) => {})
   expect audit.faults(done) == []
-  for node in done.nodes {
-    expect node.schedule.ran.size == done.made.size and node.catalog == done.nodes[0].catalog
+  for node in done.cluster.nodes {
+    expect node.schedule.ran.size == done.cluster.made.size
+      and node.catalog == done.cluster.nodes[0].catalog
   }
 }

@@ -27,6 +27,10 @@ pub type Network {
   pub readonly sent_count: Size = 0,
 }
 
+pub spec fn Network.carries(self, envelope: Envelope) -> Bool {
+  any flight in @flights.items() { flight.envelope == envelope }
+}
+
 pub fn Network.new(conditions: Conditions) -> Network {
   Network { conditions, rng: random.new(conditions.seed) }
 }
@@ -37,6 +41,8 @@ pub fn Network.is_linked(self, a: Office, b: Office) -> Bool { not @cuts.has((a,
 
 // Cuts the link between two offices, which also loses what's on its way between them.
 pub fn Network.cut(edit self, a: Office, b: Office) {
+  claim every other: Envelope { not @carries(other) or (old self).carries(other) }
+
   @cuts.extend([(a, b), (b, a)])
   @flights.retain(flight => not @cuts.has((flight.envelope.from, flight.envelope.to)), lands_first)
 }
@@ -46,6 +52,10 @@ pub fn Network.mend(edit self, a: Office, b: Office) {
 }
 
 pub fn Network.send(edit self, now: Int, envelope: Envelope) {
+  claim every other: Envelope {
+    not @carries(other) or (old self).carries(other) or other == envelope
+  }
+
   @sent_count += 1
   if not @is_linked(envelope.from, envelope.to) or @happens(@conditions.loss) { return }
   copies = if @happens(@conditions.duplicates) { 2 } else { 1 }
@@ -60,4 +70,9 @@ fn Network.happens(edit self, chance: Percent) -> Bool { @rng.below(100) < chanc
 pub fn Network.next_arrival(self) -> Int? { @flights.peek()?.arrival }
 
 // Takes the message that arrives next.
-pub fn Network.deliver(edit self) -> Envelope? { @flights.pop(lands_first)?.envelope }
+pub fn Network.deliver(edit self) -> Envelope? {
+  claim if result is some(envelope) { (old self).carries(envelope) }
+  claim every other: Envelope { not @carries(other) or (old self).carries(other) }
+
+  @flights.pop(lands_first)?.envelope
+}

@@ -7,13 +7,15 @@ import ./script
 import ./simulation { Simulation }
 
 pub fn describe(done: Simulation) -> Text {
-  var sections: List<Text> = [section("Graph", done.made.map((id, _) => graph_row(done, id)))]
+  var sections: List<Text> = [
+    section("Graph", done.cluster.made.map((id, _) => graph_row(done, id))),
+  ]
   if not done.refused.is_empty() {
     rows = done.refused.map(event => ["{event.time}", script.write_action(event.action)].list())
     sections.push(section("Never made, as the office was down", rows))
   }
 
-  for node in done.nodes { sections.push(office_section(node, done.down.has(node.me))) }
+  for node in done.cluster.nodes { sections.push(office_section(node, done.down.has(node.me))) }
   sections.join("\n")
 }
 
@@ -25,7 +27,7 @@ fn indented(rows: [List<Text>]) -> Text {
 }
 
 fn graph_row(done: Simulation, id: EditId) -> List<Text> {
-  outcome = done.nodes.filter_map(node => node.outcome(id)).first()
+  outcome = done.cluster.nodes.filter_map(node => node.outcome(id)).first()
   fate = match outcome {
     none => "not settled"
     some(:blank) => "became a blank"
@@ -33,7 +35,7 @@ fn graph_row(done: Simulation, id: EditId) -> List<Text> {
     some(:itself(proposal)) => "depends on {spaced(proposal.dependencies)}"
   }
 
-  ["{id}", script.write_edit(done.made[id]), fate]
+  ["{id}", script.write_edit(done.cluster.made[id]), fate]
 }
 
 fn office_section(node: Node, is_down: Bool) -> Text {

@@ -1,8 +1,9 @@
 // Plays a story of edits, crashes and cut links to the three nodes, over the simulated network.
+import ./cluster { Cluster }
 import ./edits { Catalog, Edit }
 import ./network { Conditions, Network }
 import ./node { Envelope, Node }
-import ./offices { EditId, Office }
+import ./offices { Office }
 
 // After this many ticks in which nothing is settled anywhere, the offices are taken to be stuck,
 // and the simulation skips to the story's next event or ends.
@@ -23,17 +24,19 @@ pub data Story { catalog: Catalog = Catalog {}, events: List<Event> = [] }
 pub type Step = acted(Action) | delivered(Envelope)
 
 pub type Simulation {
-  pub readonly nodes: List<Node>,
+  pub readonly cluster: Cluster,
   pub readonly network: Network,
   pub readonly down: Set<Office> = Set(),
-  // Each edit as its author made it, in the order that they were made.
-  pub readonly made: Map<EditId, Edit> = Map(),
   // The edits that were never made, because their office was down.
   pub readonly refused: List<Event> = [],
   pub readonly now: Int = 0,
   next_tick: Int = 0,
   idle_ticks: Size = 0,
 }
+  // The network holds only what the offices have sent.
+  claim every envelope: Envelope {
+    if @network.carries(envelope) { @cluster.sent.has(envelope) }
+  }
 
 // Runs until the offices that are up have nothing left to do, or are stuck. `watch` is shown each
 // step just after it's taken.
@@ -42,10 +45,7 @@ pub fn run<E>(
   conditions: Conditions,
   watch: fn(Simulation, Step) fails E,
 ) -> Simulation {
-  var simulation = Simulation {
-    nodes: Office.all.map(office => Node(office, story.catalog)),
-    network: Network(conditions),
-  }
+  var simulation = Simulation { cluster: Cluster(story.catalog), network: Network(conditions) }
 
   for event in story.events.sorted_by(event => event.time) {
     simulation.run_until(event.time, watch)
@@ -57,7 +57,7 @@ pub fn run<E>(
   simulation
 }
 
-pub fn Simulation.node(self, office: Office) -> read Node { @nodes[Int(office)] }
+pub fn Simulation.node(self, office: Office) -> read Node { @cluster.nodes[Int(office)] }
 
 pub fn Simulation.offices_up(self) -> List<Office> {
   Office.all.filter(office => not @down.has(office))
@@ -86,16 +86,15 @@ fn Simulation.run_until<E>(edit self, end: Int, watch: fn(Simulation, Step) fail
 fn Simulation.tick(edit self) {
   @next_tick = @now + @network.longest_round_trip()
   @idle_ticks += 1
-  for office in @offices_up() { @send(@nodes[Int(office)].tick()) }
+  for office in @offices_up() { @send(@cluster.tick(office)) }
 }
 
 fn Simulation.deliver<E>(edit self, watch: fn(Simulation, Step) fails E) {
   envelope = @network.deliver() else panic("a message was due")
   if @down.has(envelope.to) { return }
-  edit receiver = @nodes[Int(envelope.to)]
-  settled_before = receiver.schedule.committed.size
-  answers = receiver.receive(envelope.from, envelope.message)
-  if receiver.schedule.committed.size > settled_before { @idle_ticks = 0 }
+  settled_before = @node(envelope.to).schedule.committed.size
+  answers = @cluster.deliver(envelope)
+  if @node(envelope.to).schedule.committed.size > settled_before { @idle_ticks = 0 }
   @send(answers)
   watch(self, :delivered(envelope))
 }
@@ -105,13 +104,10 @@ fn Simulation.act(edit self, event: Event) {
   @idle_ticks = 0
   match event.action {
     :make(office, _) if @down.has(office) => @refused.push(event)
-    :make(office, content) => {
-      @made[@node(office).next_id()] = content
-      @send(@nodes[Int(office)].make(content))
-    }
+    :make(office, content) => @send(@cluster.make(office, content))
     :crash(office) => {
       @down.add(office)
-      @nodes[Int(office)].crash()
+      @cluster.crash(office)
     }
     :restart(office) => @down.swap_remove(office)
     :cut(a, b) => @network.cut(a, b)
@@ -120,5 +116,7 @@ fn Simulation.act(edit self, event: Event) {
 }
 
 fn Simulation.send(edit self, envelopes: [Envelope]) {
+  proved require every envelope in envelopes { @cluster.sent.has(envelope) }
+
   for envelope in envelopes { @network.send(@now, envelope) }
 }

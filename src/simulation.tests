@@ -9,7 +9,7 @@ fn play(events: [(Size, Action)], conditions: Conditions = Conditions {}) -> Sim
 }
 
 fn Simulation.titles(self) -> List<Text> {
-  @nodes.map(node => copy node.catalog.texts.get("title") else "")
+  @cluster.nodes.map(node => copy node.catalog.texts.get("title") else "")
 }
 
 test "events happen in order of time, however far apart" {
@@ -105,7 +105,7 @@ fn mended(story: Story) -> Story {
 }
 
 // The edits that an office has run as themselves, in order.
-fn real_edits(node: Node) -> List<EditId> {
+fn real_edits(node: Node) -> List<offices.EditId> {
   node.schedule.ran.keys().filter(id => node.outcome(id) != :blank)
 }
 
@@ -130,31 +130,33 @@ fn watched(story: Story, seed: Int, loss: Loss, duplicates: network.Percent) -> 
 }
 
 fn expect_rules_at_the_end(done: Simulation) {
-  for id, content in done.made {
+  for id, content in done.cluster.made {
     outcome = done.node(:lisbon).outcome(id)
-    expect outcome is not none and done.nodes.all(node => node.outcome(id) == outcome)
+    expect outcome is not none and done.cluster.nodes.all(node => node.outcome(id) == outcome)
     if outcome is some(:itself(proposal)) {
       expect proposal.content == content
-      expect proposal.dependencies.all(other => other != id and conflict(content, done.made[other]))
+      expect proposal.dependencies.all(
+        other => other != id and conflict(content, done.cluster.made[other])
+      )
     }
   }
 
   order = real_edits(done.node(:lisbon))
   for at, a in order {
     for b in order[at + 1..] {
-      if not conflict(done.made[a], done.made[b]) { continue }
+      if not conflict(done.cluster.made[a], done.cluster.made[b]) { continue }
       graph = done.node(:lisbon).schedule.committed
       expect graph[a].has(b) or graph[b].has(a)
-      for node in done.nodes {
+      for node in done.cluster.nodes {
         expect real_edits(node).filter(id => id == a or id == b) == [a, b]
       }
     }
   }
 
   var expected = Catalog {}
-  for id in order { expected.apply(done.made[id]) }
-  for node in done.nodes {
-    expect node.schedule.ran.size == done.made.size and node.catalog == expected
+  for id in order { expected.apply(done.cluster.made[id]) }
+  for node in done.cluster.nodes {
+    expect node.schedule.ran.size == done.cluster.made.size and node.catalog == expected
   }
 }
 
@@ -171,9 +173,9 @@ test "the rules hold in any story, on any network" (
 fn expect_the_rest_finished(done: Simulation) {
   up = done.offices_up()
   in_touch = up.filter(a => up.any(b => a != b and done.network.is_linked(a, b)))
-  heard_of = done.made.keys()
+  heard_of = done.cluster.made.keys()
     .filter(id => in_touch.any(office => id.number <= done.node(office).known[Int(id.author)]))
-  expect done.made.all((id, _) => heard_of.has(id) or not in_touch.has(id.author))
+  expect done.cluster.made.all((id, _) => heard_of.has(id) or not in_touch.has(id.author))
 
   for office in in_touch {
     node = done.node(office)
@@ -247,10 +249,10 @@ test "with no loss, an edit stays itself if its author has a partner for two rou
   seed: Int,
   duplicates: network.Percent,
 ) {
-  var made_at = Map<EditId, Int>(), partners = Map<EditId, List<Office>>()
+  var made_at = Map<offices.EditId, Int>(), partners = Map<offices.EditId, List<Office>>()
   conditions = Conditions { seed, duplicates, max_delay: 100 }
   done = run(mended(story_of(moves)), conditions, (now, _) => {
-    for id, _ in now.made {
+    for id, _ in now.cluster.made {
       if now.now > made_at.get_or_insert(id, now.now) + 400 { continue }
       edit offices = partners.get_or_insert(id, copy Office.all)
       offices.retain(other => other != id.author and now.network.is_linked(id.author, other))
@@ -267,7 +269,7 @@ test "with no loss, an edit stays itself if its author has a partner for two rou
 fn blanks_at(loss: Loss) -> Int {
   events = List.filled_by(600, n => (Size(n * 30), Action.make(Office.all[n % 3], append("{n}"))))
   done = play(events, Conditions { loss })
-  done.made.count((id, _) => done.node(:lisbon).outcome(id) == :blank)
+  done.cluster.made.count((id, _) => done.node(:lisbon).outcome(id) == :blank)
 }
 
 test "it takes heavy loss to blank even a few of a live author's edits" {

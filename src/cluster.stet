@@ -1,0 +1,66 @@
+// The three offices' nodes, and all that can happen to them. A run drives them through this type
+// alone, so the theorems in proofs/cluster.stet are about the offices that it prints.
+part proofs/cluster
+
+import ./agreement { Council }
+import ./edits { Catalog, Edit }
+import ./node { Envelope, Node }
+import ./offices { EditId, Office }
+
+pub type Cluster {
+  pub readonly nodes: [Node; 3],
+  // Each edit as its author made it, in the order that they were made.
+  pub readonly made: Map<EditId, Edit> = Map(),
+  // Nothing is ever taken out, so a message may arrive late, again or never.
+  pub readonly sent: ProofOnly<List<Envelope>> = proof_only([]),
+}
+  claim every office: Office {
+    @nodes[Int(office)].me == office and identical(@nodes[Int(office)].start, @nodes[0].start)
+  }
+
+  claim agreements_are_sound(@nodes, @sent)
+
+pub fn Cluster.new(catalog: Catalog) -> Cluster {
+  claim identical(result.nodes[0].start, catalog)
+
+  nodes = [Node(:lisbon, catalog), Node(:nairobi, catalog), Node(:tokyo, catalog)]
+  proof agreements_start_sound(nodes)
+  Cluster { nodes }
+}
+
+pub fn Cluster.make(edit self, office: Office, content: Edit) -> List<Envelope> {
+  claim @sent == old @sent + result
+
+  @made[@nodes[Int(office)].next_id()] = content
+  requests = @nodes[Int(office)].make(content)
+  @sent = proof_only(@sent + requests)
+  proof agreements_stay_sound(old @nodes, @nodes, old @sent, office, none, requests)
+  requests
+}
+
+pub fn Cluster.deliver(edit self, envelope: Envelope) -> List<Envelope> {
+  proved require @sent.has(envelope)
+
+  claim @sent == old @sent + result
+
+  answers = @nodes[Int(envelope.to)].receive(envelope.from, envelope.message)
+  @sent = proof_only(@sent + answers)
+  proof agreements_stay_sound(old @nodes, @nodes, old @sent, envelope.to, envelope, answers)
+  answers
+}
+
+pub fn Cluster.tick(edit self, office: Office) -> List<Envelope> {
+  claim @sent == old @sent + result
+
+  requests = @nodes[Int(office)].tick()
+  @sent = proof_only(@sent + requests)
+  proof agreements_stay_sound(old @nodes, @nodes, old @sent, office, none, requests)
+  requests
+}
+
+pub fn Cluster.crash(edit self, office: Office) {
+  claim @sent == old @sent
+
+  @nodes[Int(office)].crash()
+  proof agreements_stay_sound(old @nodes, @nodes, @sent, office, none, [])
+}
