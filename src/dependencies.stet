@@ -30,15 +30,24 @@ spec fn Witness.is_after_noting(self, before: Witness, id: EditId, keys: [Text])
   }
 }
 
+// It gave `found` as the edits that it saw first, and noted this one under its own strings.
+// Whatever was noted before keeps its place.
+pub spec fn Witness.has_answered(
+  self,
+  before: Witness,
+  id: EditId,
+  asked: Edit,
+  found: [EditId],
+) -> Bool {
+  @is_after_noting(before, id, asked.keys) and every other: EditId {
+    found.has(other) == any key in asked.keys { before.saw_first(key, other, id) }
+  }
+}
+
 // Notes an edit, and returns the conflicting ones that were noted before it. An edit that's seen
 // again keeps its place, so a repeated request gets the same answer.
 pub fn Witness.record(edit self, id: EditId, new_edit: Edit) -> List<EditId> {
-  claim every other: EditId {
-    result.has(other) == any key in new_edit.keys { (old self).saw_first(key, other, id) }
-  }
-
-  // It's noted under its own strings, and whatever was noted before keeps its place.
-  claim @is_after_noting(old self, id, new_edit.keys)
+  claim @has_answered(old self, id, new_edit, result)
 
   var conflicts = List<EditId>()
   for at, key in new_edit.keys {
@@ -57,18 +66,29 @@ pub fn Witness.record(edit self, id: EditId, new_edit: Edit) -> List<EditId> {
 }
 
 // The answers that an author has for one of its edits.
-pub type Gathering { answered: List<Office> = [], conflicts: Set<EditId> = Set() }
+pub type Gathering {
+  pub readonly answered: List<Office> = [],
+  pub readonly conflicts: Set<EditId> = Set(),
+}
 
 pub fn Gathering.new() -> Gathering { Gathering {} }
 
-pub fn Gathering.add(edit self, witness: Office, conflicts: [EditId]) {
-  claim every office: Office {
-    @answered.has(office) == (office == witness or (old @answered).has(office))
-  }
+pub spec fn Gathering.has_added(self, before: Gathering, witness: Office, found: [EditId]) -> Bool {
+  (every office: Office {
+    @answered.has(office) == (office == witness or before.answered.has(office))
+  })
+    and every id: EditId {
+      @conflicts.has(id) == (found.has(id) or before.conflicts.has(id))
+    }
+}
 
-  claim every id: EditId {
-    @conflicts.has(id) == (conflicts.has(id) or (old @conflicts).has(id))
-  }
+// A majority has answered, and these are just the edits that they listed.
+pub spec fn Gathering.gives(self, ids: [EditId]) -> Bool {
+  is_majority(@answered) and every id: EditId { ids.has(id) == @conflicts.has(id) }
+}
+
+pub fn Gathering.add(edit self, witness: Office, conflicts: [EditId]) {
+  claim @has_added(old self, witness, conflicts)
 
   @answered.push_unique(witness)
   @conflicts.extend(conflicts)
@@ -77,9 +97,7 @@ pub fn Gathering.add(edit self, witness: Office, conflicts: [EditId]) {
 // The edit's dependencies, in order, or none until a majority has answered.
 pub fn Gathering.dependencies(self) -> List<EditId>? {
   claim (result is not none) == is_majority(@answered)
-  claim if result is some(ids) {
-    every id: EditId { ids.has(id) == @conflicts.has(id) }
-  }
+  claim if result is some(ids) { @gives(ids) }
 
   if is_majority(@answered) { @conflicts.keys().sorted_by(id => id.rank()) } else { none }
 }

@@ -24,7 +24,7 @@ pub type Message =
 pub data Envelope { from: Office, to: Office, message: Message }
 
 // One of this office's own edits, while it gathers its dependencies.
-data Draft { content: Edit, gathering: Gathering = Gathering() }
+pub data Draft { content: Edit, gathering: Gathering = Gathering() }
 
 // A crash loses the drafts and the ballots under way. The rest is taken to be on disk before any
 // message leaves.
@@ -32,8 +32,10 @@ pub type Node {
   pub readonly me: Office,
   // How many edits each office is known to have made.
   pub readonly known: [Size; 3] = [0; 3],
-  witness: Witness = Witness(),
+  pub readonly witness: Witness = Witness(),
   drafts: Map<EditId, Draft> = Map(),
+  // The last state of each draft that there has been.
+  pub readonly drafted: ProofOnly<SpecMap<EditId, Draft>> = proof_only(SpecMap()),
   // There's one for each known edit.
   agreements: Map<EditId, Agreement> = Map(),
   // The known edits that aren't settled here, each with the ticks since there was news of it.
@@ -62,12 +64,23 @@ pub type Node {
   claim is_log_of(@log, @schedule.ran.keys(), @agreements)
   claim is_replay(@catalog, @start, @log)
 
+  // It proposes only its own edits, each with just the list that it gathered from a majority.
+  claim every id: EditId {
+    every offer in @agreement(id).offers { @has_gathered(id, offer) and not @drafts.has(id) }
+  }
+
+  claim every id, draft in @drafts { identical(@drafted.get(id), draft) }
+  claim every id: EditId {
+    not @drafted.has(id) or (id.author == @me and @agreements.has(id))
+  }
+
   // Only known edits have agreements, so hearing of a new one never wipes out a promise or a vote.
   claim every id, _ in @agreements { id.number <= @known[Int(id.author)] }
 
 pub fn Node.new(me: Office, take catalog: Catalog) -> Node {
   claim result.me == me and identical(result.start, catalog)
   claim every id: EditId { identical(result.agreement(id), Agreement(me, id.author)) }
+  claim result.drafted.is_empty() and identical(result.witness, Witness())
 
   Node { me, start: proof_only(catalog), catalog }
 }
@@ -80,17 +93,20 @@ pub fn Node.next_id(self) -> EditId { EditId { number: @known[Int(@me)] + 1, aut
 // Makes an edit, whose id is the one that `next_id` gave.
 pub fn Node.make(edit self, content: Edit) -> List<Envelope> {
   claim @keeps_agreements(old self) and @may_send(result)
+  claim @has_drafted(old self, (old self).next_id(), content) and @only_asks(result)
 
   id = @next_id()
   @hear_of(id)
   var draft = Draft { content }
   draft.gathering.add(@me, @witness.record(id, content))
+  @drafted = proof_only(@drafted.with_entry(id, draft))
   @drafts[id] = draft
   @to_others(:gather(id, content))
 }
 
 pub fn Node.receive(edit self, from: Office, message: Message) -> List<Envelope> {
   claim @has_heard(old self, from, message) and @may_send(result)
+  claim @has_handled(old self, from, message, result)
 
   match message {
     :gather(id, content) => {
@@ -112,11 +128,13 @@ pub fn Node.receive(edit self, from: Office, message: Message) -> List<Envelope>
 // Ticks should be about one round trip apart. If they aren't, more edits become blanks.
 pub fn Node.tick(edit self) -> List<Envelope> {
   claim @has_moved_on(old self) and @may_send(result)
+  claim @keeps_findings(old self) and @only_asks(result)
 
   var sent = @to_others(:heartbeat(@known))
   proof standing_still(self)
   for id in @unsettled.keys() {
     invariant @has_moved_on(old self) and @may_send(sent)
+    invariant @keeps_findings(old self) and @only_asks(sent)
 
     @unsettled[id] += 1
     if @unsettled[id] < ticks_to_repeat { continue }
@@ -151,6 +169,7 @@ pub fn Node.crash(edit self) {
 
 fn Node.chase(edit self, id: EditId) -> List<Envelope> {
   claim @has_moved_on(old self) and @may_send(result)
+  claim @keeps_findings(old self) and @only_asks(result)
 
   if @drafts.get(id) is some(draft) { return @to_others(:gather(id, draft.content)) }
   if @agreements[id].request() is some(request) { return @address(id, request, @me) }
@@ -170,7 +189,8 @@ fn Node.note_news(edit self, id: EditId) {
 
 // Edits are numbered with no gaps, so hearing of one means that its author's earlier ones exist.
 fn Node.hear_of(edit self, id: EditId) {
-  claim @keeps_agreements(old self)
+  claim @keeps_agreements(old self) and @keeps_findings(old self)
+  claim id.number <= (old @known)[Int(id.author)] or @agreements.has(id)
 
   edit known = @known[Int(id.author)]
   while known < id.number {
@@ -182,10 +202,10 @@ fn Node.hear_of(edit self, id: EditId) {
 }
 
 fn Node.hear_of_all(edit self, ids: [EditId]) {
-  claim @keeps_agreements(old self)
+  claim @keeps_agreements(old self) and @keeps_findings(old self)
 
   for id in ids {
-    invariant @keeps_agreements(old self)
+    invariant @keeps_agreements(old self) and @keeps_findings(old self)
 
     @hear_of(id)
   }
@@ -193,9 +213,11 @@ fn Node.hear_of_all(edit self, ids: [EditId]) {
 
 fn Node.add_conflicts(edit self, from: Office, id: EditId, conflicts: [EditId]) -> List<Envelope> {
   claim @has_moved_on(old self) and @may_send(result)
+  claim @has_added(old self, from, id, conflicts) and @only_asks(result)
 
   edit draft = @drafts.get(id) else return []
   draft.gathering.add(from, conflicts)
+  @drafted = proof_only(@drafted.with_entry(id, draft))
   found = draft.gathering.dependencies() else return []
   send = @agreements[id].open(Proposal { content: draft.content, dependencies: found })
   _ = @drafts.swap_remove(id)
@@ -205,6 +227,7 @@ fn Node.add_conflicts(edit self, from: Office, id: EditId, conflicts: [EditId]) 
 
 fn Node.agree(edit self, from: Office, id: EditId, message: agreement.Message) -> List<Envelope> {
   claim @has_heard(old self, from, :agree(id, message)) and @may_send(result)
+  claim @keeps_findings(old self) and @only_asks(result)
 
   @hear_of(id)
   send = @advance(from, id, message)
@@ -221,6 +244,7 @@ fn Node.advance(
   message: agreement.Message,
 ) -> agreement.Send? {
   claim @has_heard(old self, from, :agree(id, message)) and @agreement(id).may_send(result)
+  claim @keeps_findings(old self)
 
   send = @agreements[id].receive(from, message)
   if not @unsettled.has(id) { return send }
@@ -244,6 +268,7 @@ fn Node.advance(
 
 fn Node.address(self, id: EditId, send: agreement.Send?, sender: Office) -> List<Envelope> {
   claim if @agreement(id).may_send(send) { @may_send(result) }
+  claim @only_asks(result)
 
   match send {
     none => []

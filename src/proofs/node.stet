@@ -79,3 +79,72 @@ proof fn moves_join(first: Node, second: Node, third: Node, sent: [Envelope]) {
     agreement.steps_join(first.agreement(id), second.agreement(id), third.agreement(id))
   }
 }
+
+// The proposal is an edit that this office made, with the list that it gathered for it.
+pub spec fn Node.has_gathered(self, id: EditId, proposal: Proposal) -> Bool {
+  @drafted.get(id) is some(draft)
+    and draft.content == proposal.content
+    and draft.gathering.gives(proposal.dependencies)
+}
+
+pub spec fn Node.keeps_findings(self, before: Node) -> Bool {
+  identical(@witness, before.witness) and identical(@drafted, before.drafted)
+}
+
+// It has begun a draft under a new id, with the answer of its own witness.
+pub spec fn Node.has_drafted(self, before: Node, id: EditId, content: Edit) -> Bool {
+  not before.drafted.has(id)
+    and @keeps_other_drafts(before, id)
+    and @drafted.get(id) is some(draft)
+    and draft.content == content
+    and (every office in draft.gathering.answered { office == @me })
+    and @witness.has_answered(before.witness, id, content, draft.gathering.conflicts.keys())
+}
+
+// It has added an answer to the draft that it's for, unless it's done with that draft.
+pub spec fn Node.has_added(self, before: Node, from: Office, id: EditId, found: [EditId]) -> Bool {
+  @keeps_findings(before)
+    or (identical(@witness, before.witness)
+      and @keeps_other_drafts(before, id)
+      and before.drafted.get(id) is some(was)
+      and @drafted.get(id) is some(now)
+      and now.content == was.content
+      and now.gathering.has_added(was.gathering, from, found))
+}
+
+pub spec fn Node.keeps_other_drafts(self, before: Node, id: EditId) -> Bool {
+  every other: EditId {
+    other == id or identical(@drafted.get(other), before.drafted.get(other))
+  }
+}
+
+// What a message does to the witness and the drafts. A request gets just the witness's answer.
+pub spec fn Node.has_handled(
+  self,
+  before: Node,
+  from: Office,
+  message: Message,
+  sent: [Envelope],
+) -> Bool {
+  match message {
+    :gather(id, content) => identical(@drafted, before.drafted)
+      and sent.size == 1
+      and sent[0].to == from
+      and sent[0].message is :conflicts(answered, found)
+      and answered == id
+      and @witness.has_answered(before.witness, id, content, found)
+    :conflicts(id, found) => @has_added(before, from, id, found) and @only_asks(sent)
+    :agree(_, _) | :heartbeat(_) => @keeps_findings(before) and @only_asks(sent)
+  }
+}
+
+// None of these is a witness's answer, and any request for one is about an edit as it was made.
+pub spec fn Node.only_asks(self, envelopes: [Envelope]) -> Bool {
+  every sent in envelopes {
+    match sent.message {
+      :gather(id, content) => @drafted.get(id) is some(draft) and draft.content == content
+      :conflicts(_, _) => false
+      :agree(_, _) | :heartbeat(_) => true
+    }
+  }
+}
