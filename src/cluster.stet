@@ -2,8 +2,9 @@
 // alone, so the theorems in proofs/cluster.stet are about the offices that it prints.
 part proofs/cluster
 
-import ./agreement { Council }
-import ./edits { Catalog, Edit }
+import ./agreement { Council, Proposal }
+import ./dependencies { Panel }
+import ./edits { Catalog, Edit, conflict }
 import ./node { Envelope, Node }
 import ./offices { EditId, Office }
 
@@ -19,22 +20,26 @@ pub type Cluster {
   }
 
   claim agreements_are_sound(@nodes, @sent)
+  claim findings_are_sound(@nodes, @made, @sent)
 
 pub fn Cluster.new(catalog: Catalog) -> Cluster {
   claim identical(result.nodes[0].start, catalog)
 
   nodes = [Node(:lisbon, catalog), Node(:nairobi, catalog), Node(:tokyo, catalog)]
   proof agreements_start_sound(nodes)
+  proof dependencies.starts_sound(panel(nodes, Map()))
   Cluster { nodes }
 }
 
 pub fn Cluster.make(edit self, office: Office, content: Edit) -> List<Envelope> {
   claim @sent == old @sent + result
 
-  @made[@nodes[Int(office)].next_id()] = content
+  id = @nodes[Int(office)].next_id()
+  @made[id] = content
   requests = @nodes[Int(office)].make(content)
   @sent = proof_only(@sent + requests)
   proof agreements_stay_sound(old @nodes, @nodes, old @sent, office, none, requests)
+  proof making_is_safe(old @nodes, @nodes, old @made, @made, old @sent, id, content, requests)
   requests
 }
 
@@ -46,6 +51,7 @@ pub fn Cluster.deliver(edit self, envelope: Envelope) -> List<Envelope> {
   answers = @nodes[Int(envelope.to)].receive(envelope.from, envelope.message)
   @sent = proof_only(@sent + answers)
   proof agreements_stay_sound(old @nodes, @nodes, old @sent, envelope.to, envelope, answers)
+  proof hearing_is_safe(old @nodes, @nodes, @made, old @sent, envelope, answers)
   answers
 }
 
@@ -55,6 +61,7 @@ pub fn Cluster.tick(edit self, office: Office) -> List<Envelope> {
   requests = @nodes[Int(office)].tick()
   @sent = proof_only(@sent + requests)
   proof agreements_stay_sound(old @nodes, @nodes, old @sent, office, none, requests)
+  proof asking_is_safe(old @nodes, @nodes, @made, old @sent, office, requests)
   requests
 }
 
@@ -63,4 +70,5 @@ pub fn Cluster.crash(edit self, office: Office) {
 
   @nodes[Int(office)].crash()
   proof agreements_stay_sound(old @nodes, @nodes, @sent, office, none, [])
+  proof asking_is_safe(old @nodes, @nodes, @made, @sent, office, [])
 }

@@ -74,6 +74,8 @@ pub type Node {
     not @drafted.has(id) or (id.author == @me and @agreements.has(id))
   }
 
+  claim every id, state in @agreements { state.author == id.author }
+
   // Only known edits have agreements, so hearing of a new one never wipes out a promise or a vote.
   claim every id, _ in @agreements { id.number <= @known[Int(id.author)] }
 

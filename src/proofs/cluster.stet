@@ -12,6 +12,75 @@ pub proof fn offices_agree(cluster: Cluster, a: Office, b: Office, id: EditId) {
   agreement.offices_agree(council(cluster.nodes, id), a, b)
 }
 
+// Rules 1 and 2. An edit that's settled as itself is what its author made, and it lists only other
+// edits that conflict with it.
+pub proof fn nothing_is_made_up(cluster: Cluster, office: Office, id: EditId, proposal: Proposal) {
+  require cluster.has_settled(office, id, proposal)
+
+  claim cluster.made.get(id) == proposal.content
+  claim every other in proposal.dependencies {
+    other != id and cluster.made.get(other) is some(rival) and conflict(proposal.content, rival)
+  }
+
+  settled_as_gathered(cluster, office, id, proposal)
+  if cluster.nodes[Int(id.author)].drafted.get(id) is some(draft) {
+    prove every other in proposal.dependencies {
+      other != id and cluster.made.get(other) is some(rival) and conflict(proposal.content, rival)
+    } by {
+      dependencies.only_conflicts_are_ordered(
+        panel(cluster.nodes, cluster.made),
+        id,
+        draft.gathering,
+        other,
+      )
+    }
+  }
+}
+
+// Rule 2. Of two conflicting edits that are settled as themselves, one depends on the other.
+pub proof fn no_conflict_is_missed(
+  cluster: Cluster,
+  a_office: Office,
+  a: EditId,
+  a_proposal: Proposal,
+  b_office: Office,
+  b: EditId,
+  b_proposal: Proposal,
+) {
+  require cluster.has_settled(a_office, a, a_proposal)
+    and cluster.has_settled(b_office, b, b_proposal)
+  require a != b and conflict(a_proposal.content, b_proposal.content)
+
+  claim a_proposal.dependencies.has(b) or b_proposal.dependencies.has(a)
+
+  settled_as_gathered(cluster, a_office, a, a_proposal)
+  settled_as_gathered(cluster, b_office, b, b_proposal)
+  if cluster.nodes[Int(a.author)].drafted.get(a) is some(for_a)
+      and cluster.nodes[Int(b.author)].drafted.get(b) is some(for_b) {
+    dependencies.no_conflict_is_missed(
+      panel(cluster.nodes, cluster.made),
+      a,
+      for_a.gathering,
+      b,
+      for_b.gathering,
+    )
+  }
+}
+
+// The office has settled the edit as itself, with this content and these dependencies.
+spec fn Cluster.has_settled(self, office: Office, id: EditId, proposal: Proposal) -> Bool {
+  @nodes[Int(office)].agreement(id).outcome is some(:itself(agreed)) and agreed.value == proposal
+}
+
+proof fn settled_as_gathered(cluster: Cluster, office: Office, id: EditId, proposal: Proposal) {
+  require cluster.has_settled(office, id, proposal)
+
+  claim cluster.nodes[Int(id.author)].has_gathered(id, proposal)
+  claim draft_is_sound(cluster.nodes, cluster.made, id)
+
+  agreement.nothing_is_made_up(council(cluster.nodes, id), office)
+}
+
 // The rest is the invariant.
 
 type Nodes = [Node; 3]
@@ -82,5 +151,146 @@ proof fn agreements_stay_sound(
         step,
       )
     }
+  }
+}
+
+type Made = Map<EditId, Edit>
+
+spec fn panel(nodes: Nodes, made: Made) -> Panel {
+  Panel { edits: made, witnesses: [nodes[0].witness, nodes[1].witness, nodes[2].witness] }
+}
+
+// The edits that were made are those that their authors have drafted.
+spec fn draft_is_sound(nodes: Nodes, made: Made, id: EditId) -> Bool {
+  if nodes[Int(id.author)].drafted.get(id) is some(draft) {
+    made.get(id) == draft.content and panel(nodes, made).backs(id, draft.gathering)
+  } else {
+    not made.has(id)
+  }
+}
+
+spec fn is_truthful(view: Panel, envelope: Envelope) -> Bool {
+  match envelope.message {
+    :gather(id, content) => view.edits.get(id) == content
+    :conflicts(id, found) => view.is_answer(envelope.from, id, found)
+    :agree(_, _) | :heartbeat(_) => true
+  }
+}
+
+spec fn findings_are_sound(nodes: Nodes, made: Made, sent: [Envelope]) -> Bool {
+  opaque
+  panel(nodes, made).is_sound()
+    and (every id: EditId { draft_is_sound(nodes, made, id) })
+    and every envelope in sent { is_truthful(panel(nodes, made), envelope) }
+}
+
+proof fn requests_are_truthful(nodes: Nodes, made: Made, office: Office, requests: [Envelope]) {
+  require nodes[Int(office)].me == office and nodes[Int(office)].only_asks(requests)
+  require every id: EditId { draft_is_sound(nodes, made, id) }
+
+  claim every envelope in requests { is_truthful(panel(nodes, made), envelope) }
+}
+
+proof fn asking_is_safe(
+  was: Nodes,
+  now: Nodes,
+  made: Made,
+  sent: [Envelope],
+  office: Office,
+  more: [Envelope],
+) {
+  require findings_are_sound(was, made, sent) and only_one_changed(was, now, office)
+  require now[Int(office)].me == office
+  require now[Int(office)].keeps_findings(was[Int(office)]) and now[Int(office)].only_asks(more)
+
+  claim findings_are_sound(now, made, sent + more)
+
+  prove identical(panel(now, made), panel(was, made))
+  prove every id: EditId { draft_is_sound(now, made, id) } by {
+    prove draft_is_sound(was, made, id)
+  }
+
+  requests_are_truthful(now, made, office, more)
+}
+
+proof fn making_is_safe(
+  was: Nodes,
+  now: Nodes,
+  was_made: Made,
+  made: Made,
+  sent: [Envelope],
+  id: EditId,
+  content: Edit,
+  more: [Envelope],
+) {
+  require findings_are_sound(was, was_made, sent) and only_one_changed(was, now, id.author)
+  require now[Int(id.author)].me == id.author and now[Int(id.author)].only_asks(more)
+  require now[Int(id.author)].has_drafted(was[Int(id.author)], id, content)
+  require every other: EditId {
+    made.get(other) == if other == id { content } else { was_made.get(other) }
+  }
+
+  claim findings_are_sound(now, made, sent + more)
+
+  prove draft_is_sound(was, was_made, id)
+
+  if now[Int(id.author)].drafted.get(id) is some(draft) {
+    found = draft.gathering.conflicts.keys()
+    dependencies.answering_is_safe(panel(was, was_made), panel(now, made), id.author, id, found)
+    dependencies.first_answer_is_backed(panel(now, made), id, draft.gathering, id.author)
+  }
+
+  prove every other: EditId { draft_is_sound(now, made, other) } by {
+    prove draft_is_sound(was, was_made, other)
+  }
+
+  prove every envelope in sent { is_truthful(panel(now, made), envelope) }
+  requests_are_truthful(now, made, id.author, more)
+}
+
+proof fn hearing_is_safe(
+  was: Nodes,
+  now: Nodes,
+  made: Made,
+  sent: [Envelope],
+  heard: Envelope,
+  more: [Envelope],
+) {
+  require findings_are_sound(was, made, sent) and only_one_changed(was, now, heard.to)
+  require sent.has(heard) and now[Int(heard.to)].me == heard.to
+  require every envelope in more { envelope.from == heard.to }
+  require now[Int(heard.to)].has_handled(was[Int(heard.to)], heard.from, heard.message, more)
+
+  claim findings_are_sound(now, made, sent + more)
+
+  prove is_truthful(panel(was, made), heard)
+
+  if heard.message is :gather(id, _) and more[0].message is :conflicts(_, found) {
+    dependencies.answering_is_safe(panel(was, made), panel(now, made), heard.to, id, found)
+    prove every other: EditId { draft_is_sound(now, made, other) } by {
+      prove draft_is_sound(was, made, other)
+    }
+
+    prove every envelope in sent { is_truthful(panel(now, made), envelope) }
+  } else if now[Int(heard.to)].keeps_findings(was[Int(heard.to)]) {
+    asking_is_safe(was, now, made, sent, heard.to, more)
+  } else if heard.message is :conflicts(id, found)
+      and was[Int(heard.to)].drafted.get(id) is some(before)
+      and now[Int(heard.to)].drafted.get(id) is some(after) {
+    prove identical(panel(now, made), panel(was, made))
+    prove id.author == heard.to and draft_is_sound(was, made, id)
+    dependencies.adding_is_safe(
+      panel(now, made),
+      id,
+      before.gathering,
+      after.gathering,
+      heard.from,
+      found,
+    )
+    prove every other: EditId { draft_is_sound(now, made, other) } by {
+      prove draft_is_sound(was, made, other)
+    }
+
+    requests_are_truthful(now, made, heard.to, more)
   }
 }

@@ -1,111 +1,174 @@
-// Proves that no conflict is missed, whatever the network does. A Panel holds the three offices'
-// real Witnesses and a Gathering for each of some edits, and its methods are all that can happen to
-// them. No run uses it.
+// Proves that no conflict is missed, and none is made up, by gatherings of witnesses' answers.
 part of dependencies
 
+// The edits that have been made, and the three offices' witnesses.
+pub spec data Panel { edits: Map<EditId, Edit>, witnesses: [Witness; 3] }
+
 // Of two conflicting edits that both have their dependencies, one depends on the other.
-pub proof fn no_conflict_is_missed(panel: Panel, a: EditId, b: EditId) {
+pub proof fn no_conflict_is_missed(
+  panel: Panel,
+  a: EditId,
+  for_a: Gathering,
+  b: EditId,
+  for_b: Gathering,
+) {
+  require panel.backs(a, for_a) and is_majority(for_a.answered)
+  require panel.backs(b, for_b) and is_majority(for_b.answered)
   require a != b and panel.edits.has(a) and panel.edits.has(b)
   require conflict(panel.edits[a], panel.edits[b])
 
-  claim if panel.dependencies(a) returns some(a_needs)
-      and panel.dependencies(b) returns some(b_needs) {
-    a_needs.has(b) or b_needs.has(a)
-  }
+  claim for_a.conflicts.has(b) or for_b.conflicts.has(a)
 
-  if panel.gatherings.get(a) is some(for_a) and panel.gatherings.get(b) is some(for_b) {
-    prove every office: Office {
-      if for_a.answered.has(office) and for_b.answered.has(office) {
-        for_a.conflicts.has(b) or for_b.conflicts.has(a)
-      }
-    } by {
-      one_came_first(
-        panel.edits,
-        panel.witnesses[Int(office)],
-        a,
-        for_a.conflicts.keys(),
-        b,
-        for_b.conflicts.keys(),
-      )
+  prove every office: Office {
+    if for_a.answered.has(office) and for_b.answered.has(office) {
+      for_a.conflicts.has(b) or for_b.conflicts.has(a)
     }
+  } by {
+    one_came_first(
+      panel.edits,
+      panel.witnesses[Int(office)],
+      a,
+      for_a.conflicts.keys(),
+      b,
+      for_b.conflicts.keys(),
+    )
   }
 }
 
 // An edit depends only on other edits that conflict with it.
-pub proof fn only_conflicts_are_ordered(panel: Panel, id: EditId, other: EditId) {
-  claim if panel.dependencies(id) returns some(needs) and needs.has(other) {
-    other != id
-      and panel.edits.has(id)
-      and panel.edits.has(other)
-      and conflict(panel.edits[id], panel.edits[other])
-  }
+pub proof fn only_conflicts_are_ordered(
+  panel: Panel,
+  id: EditId,
+  gathering: Gathering,
+  other: EditId,
+) {
+  require panel.backs(id, gathering) and gathering.conflicts.has(other)
+
+  claim other != id
+    and panel.edits.has(id)
+    and panel.edits.has(other)
+    and conflict(panel.edits[id], panel.edits[other])
 }
 
-data Answer { from: Office, id: EditId, conflicts: List<EditId> }
+// The rest is the invariant, and why each step keeps it.
 
-pub type Panel {
-  edits: Map<EditId, Edit>,
-  witnesses: [Witness; 3],
-  // Nothing is ever taken out, so an answer may arrive late, again or never.
-  answers: List<Answer> = [],
-  gatherings: Map<EditId, Gathering> = Map(),
-}
-  claim every witness in @witnesses {
+// Each edit is noted only under strings that it names.
+pub spec fn Panel.is_sound(self) -> Bool {
+  opaque
+  every office: Office {
     every key: Text {
       every id: EditId {
-        if witness.ids_for(key).has(id) { names(@edits, id, key) }
+        if @witnesses[Int(office)].ids_for(key).has(id) { names(@edits, id, key) }
       }
     }
   }
-
-  claim every answer in @answers {
-    covers(@edits, @witnesses[Int(answer.from)], answer.id, answer.conflicts)
-      and every other in answer.conflicts { is_rival(@edits, answer.id, other) }
-  }
-
-  claim every id, gathering in @gatherings {
-    (every office in gathering.answered {
-      covers(@edits, @witnesses[Int(office)], id, gathering.conflicts.keys())
-    }) and every other in gathering.conflicts { is_rival(@edits, id, other) }
-  }
-
-pub fn Panel.new(take edits: Map<EditId, Edit>) -> Panel {
-  Panel { edits, witnesses: [Witness(), Witness(), Witness()] }
 }
 
-fn Panel.dependencies(self, id: EditId) -> List<EditId>? {
-  (try @gatherings.get(id)).dependencies()
+// The list is what this office's witness says of the edit, however late it arrives.
+pub spec fn Panel.is_answer(self, from: Office, id: EditId, found: [EditId]) -> Bool {
+  opaque
+  @edits.has(id)
+    and covers(@edits, @witnesses[Int(from)], id, found)
+    and every other in found { is_rival(@edits, id, other) }
 }
 
-pub fn Panel.ask(edit self, office: Office, id: EditId) {
-  content = @edits.get(id) else return
-  spec before = @witnesses[Int(office)]
-  conflicts = @witnesses[Int(office)].record(id, content)
-  spec after = @witnesses[Int(office)]
-  prove covers(@edits, after, id, conflicts)
+// The gathering holds the answers of the offices that it has counted, and nothing but conflicts.
+pub spec fn Panel.backs(self, id: EditId, gathering: Gathering) -> Bool {
+  opaque
+  (every office in gathering.answered { @is_answer(office, id, gathering.conflicts.keys()) })
+    and every other in gathering.conflicts { is_rival(@edits, id, other) }
+}
+
+// Whatever was an answer still is one.
+pub spec fn Panel.extends(self, before: Panel) -> Bool {
+  (every from: Office {
+    every id: EditId {
+      every found: List<EditId> {
+        if before.is_answer(from, id, found) { @is_answer(from, id, found) }
+      }
+    }
+  })
+    and every id: EditId {
+      every gathering: Gathering {
+        if before.backs(id, gathering) { @backs(id, gathering) }
+      }
+    }
+}
+
+pub proof fn starts_sound(panel: Panel) {
+  require every office: Office { identical(panel.witnesses[Int(office)], Witness()) }
+
+  claim panel.is_sound()
+}
+
+// One witness answers about an edit, which may have just been made.
+pub proof fn answering_is_safe(
+  was: Panel,
+  now: Panel,
+  office: Office,
+  id: EditId,
+  found: [EditId],
+) {
+  require was.is_sound() and now.edits.has(id)
+  require every other, content in was.edits { now.edits.get(other) == content }
+  require now.witnesses[Int(office)].has_answered(
+    was.witnesses[Int(office)],
+    id,
+    now.edits[id],
+    found,
+  )
+  require every other: Office {
+    other == office or identical(now.witnesses[Int(other)], was.witnesses[Int(other)])
+  }
+
+  claim now.is_sound() and now.extends(was) and now.is_answer(office, id, found)
+
   prove every earlier: EditId {
-    every found: List<EditId> {
-      if covers(@edits, before, earlier, found) { covers(@edits, after, earlier, found) }
+    every other: EditId {
+      if is_rival(was.edits, earlier, other) { is_rival(now.edits, earlier, other) }
     }
   }
 
-  @answers.push(Answer { from: office, id, conflicts })
-}
-
-pub fn Panel.deliver(edit self, at: Int) {
-  answer = @answers.get(at) else return
-  var gathering = copy @gatherings.get(answer.id) else Gathering()
-  spec before = gathering
-  gathering.add(answer.from, answer.conflicts)
-  spec found = gathering.conflicts.keys()
-  proof covers_more(@edits, @witnesses[Int(answer.from)], answer.id, answer.conflicts, found)
-  prove every office in before.answered {
-    covers(@edits, @witnesses[Int(office)], answer.id, found)
+  prove every from: Office {
+    every earlier: EditId {
+      every listed: List<EditId> {
+        if was.is_answer(from, earlier, listed) { now.is_answer(from, earlier, listed) }
+      }
+    }
   } by {
-    covers_more(@edits, @witnesses[Int(office)], answer.id, before.conflicts.keys(), found)
+    prove covers(now.edits, was.witnesses[Int(from)], earlier, listed)
+    prove covers(now.edits, now.witnesses[Int(from)], earlier, listed)
   }
 
-  @gatherings[answer.id] = gathering
+  prove covers(now.edits, now.witnesses[Int(office)], id, found)
+}
+
+pub proof fn first_answer_is_backed(panel: Panel, id: EditId, gathering: Gathering, from: Office) {
+  require panel.is_answer(from, id, gathering.conflicts.keys())
+  require every office in gathering.answered { office == from }
+
+  claim panel.backs(id, gathering)
+}
+
+pub proof fn adding_is_safe(
+  panel: Panel,
+  id: EditId,
+  before: Gathering,
+  after: Gathering,
+  from: Office,
+  found: [EditId],
+) {
+  require panel.backs(id, before) and panel.is_answer(from, id, found)
+  require after.has_added(before, from, found)
+
+  claim panel.backs(id, after)
+
+  prove every office in after.answered {
+    covers(panel.edits, panel.witnesses[Int(office)], id, after.conflicts.keys())
+  } by {
+    earlier = if office == from { found } else { before.conflicts.keys() }
+    covers_more(panel.edits, panel.witnesses[Int(office)], id, earlier, after.conflicts.keys())
+  }
 }
 
 spec fn names(edits: Map<EditId, Edit>, id: EditId, key: Text) -> Bool {
