@@ -7,6 +7,7 @@ import ./dependencies { Panel }
 import ./edits { Catalog, Edit, conflict }
 import ./node { Envelope, Node }
 import ./offices { EditId, Office }
+import ./schedule
 
 pub type Cluster {
   pub readonly nodes: [Node; 3],

@@ -39,8 +39,18 @@ pub proof fn nothing_is_made_up(council: Council, office: Office) {
 pub proof fn blanks_have_cause(council: Council, office: Office) {
   require is_sound(council)
 
-  claim if council[Int(office)].outcome is some(:blank) { has_lost(council, 0) }
+  claim if council[Int(office)].outcome is some(:blank) { was_overtaken(council) }
+
+  prove every vote: Vote {
+    if has_won(council, vote) and vote.outcome is :blank { has_lost(council, 0) }
+  } by {
+    opening = Vote { ballot: 0, outcome: :blank }
+    prove is_safe(council, vote) and member_fits(council, author_of(council))
+    prove not is_safe(council, opening) and not was_proposed(council, opening)
+  }
 }
+
+pub spec fn was_overtaken(council: Council) -> Bool { has_lost(council, 0) }
 
 pub proof fn starts_sound(council: Council, author: Office) {
   require every office: Office { identical(council[Int(office)], Agreement(office, author)) }

@@ -67,6 +67,83 @@ pub proof fn no_conflict_is_missed(
   }
 }
 
+// An edit becomes a blank only if a majority joined a takeover before voting for it as itself.
+pub proof fn blanks_have_cause(cluster: Cluster, office: Office, id: EditId) {
+  require cluster.nodes[Int(office)].agreement(id).outcome is some(:blank)
+
+  claim agreement.was_overtaken(council(cluster.nodes, id))
+
+  agreement.blanks_have_cause(council(cluster.nodes, id), office)
+}
+
+// Rule 3. Nothing runs until all that it depends on, along a path of any length, is settled there.
+pub proof fn nothing_runs_early(office: Node, path: [EditId]) {
+  require path.size > 0 and office.schedule.ran.has(path[0])
+  require every i in 1..path.size {
+    office.agreement(path[i - 1]).outcome is some(agreed) and agreed.dependencies().has(path[i])
+  }
+
+  claim every id in path {
+    office.agreement(id).outcome is not none and office.schedule.ran.has(id)
+  }
+
+  prove every i in 1..path.size { office.schedule.committed.has(path[i - 1]) }
+
+  schedule.waits_for_every_dependency(office.schedule, path)
+}
+
+// And it runs as soon as that's so: when it's one of some settled edits that need only each other.
+pub proof fn nothing_runs_late(office: Node, ready: SpecSet<EditId>, id: EditId) {
+  require ready.has(id)
+  require every member: EditId {
+    if ready.has(member) {
+      office.agreement(member).outcome is some(agreed)
+        and every need in agreed.dependencies() { ready.has(need) }
+    }
+  }
+
+  claim office.schedule.ran.has(id)
+
+  schedule.runs_once_ready(office.schedule, ready, id)
+}
+
+// Rule 4. If one office ran an edit before one that conflicts with it, and neither is a blank, then
+// any office that has run the second ran the first before it.
+pub proof fn conflicts_run_in_one_order(
+  cluster: Cluster,
+  a: Office,
+  b: Office,
+  first: EditId,
+  second: EditId,
+) {
+  require cluster.made.get(first) is some(one)
+    and cluster.made.get(second) is some(other)
+    and conflict(one, other)
+  require cluster.nodes[Int(a)].agreement(first).outcome is some(:itself(_))
+  require cluster.nodes[Int(a)].agreement(second).outcome is some(:itself(_))
+  require cluster.nodes[Int(a)].schedule.ran_before(first, second)
+  require cluster.nodes[Int(b)].schedule.ran.has(second)
+
+  claim cluster.nodes[Int(b)].schedule.ran_before(first, second)
+
+  ours = cluster.nodes[Int(a)]
+  theirs = cluster.nodes[Int(b)]
+  if ours.agreement(first).outcome is some(:itself(one))
+      and ours.agreement(second).outcome is some(:itself(other)) {
+    nothing_is_made_up(cluster, a, first, one.value)
+    nothing_is_made_up(cluster, a, second, other.value)
+    no_conflict_is_missed(cluster, a, first, one.value, a, second, other.value)
+  }
+
+  prove every id, needs in ours.schedule.committed {
+    not theirs.schedule.committed.has(id) or theirs.schedule.committed.get(id) == needs
+  } by {
+    offices_agree(cluster, a, b, id)
+  }
+
+  schedule.offices_run_in_one_order(ours.schedule, theirs.schedule, first, second)
+}
+
 // The office has settled the edit as itself, with this content and these dependencies.
 spec fn Cluster.has_settled(self, office: Office, id: EditId, proposal: Proposal) -> Bool {
   @nodes[Int(office)].agreement(id).outcome is some(:itself(agreed)) and agreed.value == proposal

@@ -50,7 +50,7 @@ pub proof fn offices_run_in_one_order(
   groups_match(theirs, ours, first, second)
 }
 
-spec fn Schedule.ran_before(self, first: EditId, second: EditId) -> Bool {
+pub spec fn Schedule.ran_before(self, first: EditId, second: EditId) -> Bool {
   @ran.keys().find(first) is some(i) and @ran.keys().find(second) is some(j) and i < j
 }
 
