@@ -5,7 +5,7 @@ part proofs/cluster
 import ./agreement { Council, Proposal }
 import ./dependencies { Panel }
 import ./edits { Catalog, Edit, conflict }
-import ./node { Envelope, Node }
+import ./node { Envelope, Node, touches }
 import ./offices { EditId, Office }
 import ./schedule
 
@@ -34,6 +34,13 @@ pub fn Cluster.new(catalog: Catalog) -> Cluster {
 
 pub fn Cluster.make(edit self, office: Office, content: Edit) -> List<Envelope> {
   claim @sent == old @sent + result
+
+  // The edit gets an id of its own, and the earlier ones stay as they were made.
+  spec new_id = (old @nodes)[Int(office)].next_id()
+  claim not (old @made).has(new_id) and @made.get(new_id) == content
+  claim every other: EditId {
+    other == new_id or @made.get(other) == (old @made).get(other)
+  }
 
   id = @nodes[Int(office)].next_id()
   @made[id] = content

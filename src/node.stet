@@ -1,6 +1,6 @@
 // The rules that each office follows. A node has no clock and no network: it's given an edit, a
 // message or a tick, and returns the messages to send.
-part proofs/node
+part proofs/node, proofs/replay
 
 import ./agreement { Agreement, Outcome, Proposal, Sent }
 import ./dependencies { Gathering, Witness }

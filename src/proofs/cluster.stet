@@ -144,6 +144,66 @@ pub proof fn conflicts_run_in_one_order(
   schedule.offices_run_in_one_order(ours.schedule, theirs.schedule, first, second)
 }
 
+// Rule 5. Offices that have run the same edits have the same text.
+pub proof fn texts_agree(cluster: Cluster, a: Office, b: Office) {
+  require every id: EditId {
+    cluster.nodes[Int(a)].schedule.ran.has(id) == cluster.nodes[Int(b)].schedule.ran.has(id)
+  }
+
+  claim cluster.nodes[Int(a)].catalog == cluster.nodes[Int(b)].catalog
+
+  ours = cluster.nodes[Int(a)]
+  theirs = cluster.nodes[Int(b)]
+  prove every key: Text {
+    ours.catalog.texts.has(key) == theirs.catalog.texts.has(key)
+      and ours.catalog.text(key) == theirs.catalog.text(key)
+  } by {
+    ran_the_same(cluster, a, b, key)
+    ran_the_same(cluster, b, a, key)
+    node.replays_match(
+      ours.start,
+      key,
+      ours.trail(),
+      theirs.trail(),
+      ours.log.size,
+      theirs.log.size,
+    )
+  }
+
+  edits.same_texts_are_equal(ours.catalog, theirs.catalog)
+}
+
+proof fn ran_the_same(cluster: Cluster, a: Office, b: Office, key: Text) {
+  require every id: EditId {
+    cluster.nodes[Int(a)].schedule.ran.has(id) == cluster.nodes[Int(b)].schedule.ran.has(id)
+  }
+
+  spec ours = cluster.nodes[Int(a)].trail()
+  spec theirs = cluster.nodes[Int(b)].trail()
+  claim ours.is_within(theirs, key, ours.log.size, theirs.log.size)
+    and ours.keeps_order(theirs, key)
+
+  prove every i in 0..ours.ids.size {
+    theirs.ids.find(ours.ids[i]) is some(j) and theirs.log[j] == ours.log[i]
+  } by {
+    offices_agree(cluster, a, b, ours.ids[i])
+  }
+
+  prove every later in 0..ours.ids.size {
+    every earlier in 0..later {
+      if touches(ours.log[earlier], key) and touches(ours.log[later], key) {
+        theirs.position(ours.ids[earlier]) < theirs.position(ours.ids[later])
+      }
+    }
+  } by {
+    if ours.log[earlier] is :itself(one) and ours.log[later] is :itself(other) {
+      nothing_is_made_up(cluster, a, ours.ids[earlier], one.value)
+      nothing_is_made_up(cluster, a, ours.ids[later], other.value)
+      conflicts_run_in_one_order(cluster, a, b, ours.ids[earlier], ours.ids[later])
+    }
+  }
+}
+
 // The office has settled the edit as itself, with this content and these dependencies.
 spec fn Cluster.has_settled(self, office: Office, id: EditId, proposal: Proposal) -> Bool {
   @nodes[Int(office)].agreement(id).outcome is some(:itself(agreed)) and agreed.value == proposal
