@@ -133,10 +133,8 @@ pub fn Node.tick(edit self) -> List<Envelope> {
   claim @keeps_findings(old self) and @only_asks(result)
 
   var sent = @to_others(:heartbeat(@known))
-  proof standing_still(self)
   for id in @unsettled.keys() {
     invariant @has_moved_on(old self) and @may_send(sent)
-    invariant @keeps_findings(old self) and @only_asks(sent)
 
     @unsettled[id] += 1
     if @unsettled[id] < ticks_to_repeat { continue }
@@ -206,11 +204,7 @@ fn Node.hear_of(edit self, id: EditId) {
 fn Node.hear_of_all(edit self, ids: [EditId]) {
   claim @keeps_agreements(old self) and @keeps_findings(old self)
 
-  for id in ids {
-    invariant @keeps_agreements(old self) and @keeps_findings(old self)
-
-    @hear_of(id)
-  }
+  for id in ids { @hear_of(id) }
 }
 
 fn Node.add_conflicts(edit self, from: Office, id: EditId, conflicts: [EditId]) -> List<Envelope> {

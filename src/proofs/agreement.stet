@@ -44,19 +44,11 @@ pub proof fn blanks_have_cause(council: Council, office: Office) {
   prove every vote: Vote {
     if has_won(council, vote) and vote.outcome is :blank { has_lost(council, 0) }
   } by {
-    opening = Vote { ballot: 0, outcome: :blank }
     prove is_safe(council, vote) and member_fits(council, author_of(council))
-    prove not is_safe(council, opening) and not was_proposed(council, opening)
   }
 }
 
 pub spec fn was_overtaken(council: Council) -> Bool { has_lost(council, 0) }
-
-pub proof fn starts_sound(council: Council, author: Office) {
-  require every office: Office { identical(council[Int(office)], Agreement(office, author)) }
-
-  claim is_sound(council)
-}
 
 // What it has promised, voted for and settled is as it was.
 pub spec fn Agreement.remembers(self, before: Agreement) -> Bool {
@@ -102,7 +94,6 @@ pub proof fn step_is_safe(was: Council, now: Council, office: Office, heard: Sen
 
   claim is_sound(now)
 
-  prove identical(now, with_member(was, now[Int(office)]))
   prove every other: Office {
     if other != office { member_fits(now, now[Int(other)]) }
   } by {
@@ -133,7 +124,6 @@ pub proof fn steps_join(first: Agreement, second: Agreement, third: Agreement) {
     }
   } by {
     step_is_safe(council, with_member(council, second), third.me, none)
-    prove identical(with_member(with_member(council, second), third), with_member(council, third))
   }
 }
 
@@ -185,8 +175,9 @@ proof fn winners_agree(council: Council, low: Vote, high: Vote) {
   claim low.outcome == high.outcome
 
   prove is_safe(council, low) and is_safe(council, high) and not has_lost(council, low.ballot)
+
+  // The lower ballot wasn't lost, so the higher one can only have proposed what it did.
   prove was_proposed(council, Vote { ballot: low.ballot, outcome: high.outcome })
-  prove member_fits(council, owner_of(council, low.ballot))
 }
 
 // An office may cast any vote that another has cast, in the ballot that it has promised.
@@ -206,14 +197,11 @@ proof fn copying_is_a_step(before: Agreement, after: Agreement, from: Office, vo
     }
   } by {
     now = with_member(council, after)
-    prove member_fits(council, council[Int(from)]) and member_fits(council, before)
     prove is_safe(council, vote)
     prove member_fits(council, owner_of(council, vote.ballot))
     others_still_fit(council, now, council[Int(from)])
     others_still_fit(council, now, before)
-    prove is_safe(now, vote)
     prove every cast in before.votes { cast.ballot != vote.ballot or cast == vote }
-    prove before.attempt is not :preparing(_, _) or before.promised != vote.ballot
   }
 }
 
@@ -248,10 +236,6 @@ proof fn proposing_is_a_step(
     } by {
       now = with_member(council, after)
       prove member_fits(council, council[Int(from)]) and member_fits(council, before)
-      prove identical(owner_of(council, vote.ballot), before)
-      prove if reported is some(cast) { was_proposed(council, cast) and cast.ballot < vote.ballot }
-      prove if latest is some(cast) { was_proposed(council, cast) }
-      prove if latest is some(cast) { member_fits(council, owner_of(council, cast.ballot)) }
       prove if latest is some(cast) { is_safe(council, cast) }
       prove every office: Office {
         if promisers.has(office) { has_promised(council[Int(office)], vote.ballot, latest) }

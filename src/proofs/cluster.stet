@@ -87,8 +87,6 @@ pub proof fn nothing_runs_early(office: Node, path: [EditId]) {
     office.agreement(id).outcome is not none and office.schedule.ran.has(id)
   }
 
-  prove every i in 1..path.size { office.schedule.committed.has(path[i - 1]) }
-
   schedule.waits_for_every_dependency(office.schedule, path)
 }
 
@@ -169,8 +167,6 @@ pub proof fn texts_agree(cluster: Cluster, a: Office, b: Office) {
       theirs.log.size,
     )
   }
-
-  edits.same_texts_are_equal(ours.catalog, theirs.catalog)
 }
 
 proof fn ran_the_same(cluster: Cluster, a: Office, b: Office, key: Text) {
@@ -250,10 +246,6 @@ proof fn agreements_start_sound(nodes: Nodes) {
   }
 
   claim agreements_are_sound(nodes, [])
-
-  prove every id: EditId { agreement.is_sound(council(nodes, id)) } by {
-    agreement.starts_sound(council(nodes, id), id.author)
-  }
 }
 
 proof fn agreements_stay_sound(
@@ -343,11 +335,6 @@ proof fn asking_is_safe(
   claim findings_are_sound(now, made, sent + more)
 
   prove identical(panel(now, made), panel(was, made))
-  prove every id: EditId { draft_is_sound(now, made, id) } by {
-    prove draft_is_sound(was, made, id)
-  }
-
-  requests_are_truthful(now, made, office, more)
 }
 
 proof fn making_is_safe(
@@ -377,12 +364,7 @@ proof fn making_is_safe(
     dependencies.first_answer_is_backed(panel(now, made), id, draft.gathering, id.author)
   }
 
-  prove every other: EditId { draft_is_sound(now, made, other) } by {
-    prove draft_is_sound(was, was_made, other)
-  }
-
-  prove every envelope in sent { is_truthful(panel(now, made), envelope) }
-  requests_are_truthful(now, made, id.author, more)
+  prove every other: EditId { draft_is_sound(now, made, other) }
 }
 
 proof fn hearing_is_safe(
@@ -404,18 +386,12 @@ proof fn hearing_is_safe(
 
   if heard.message is :gather(id, _) and more[0].message is :conflicts(_, found) {
     dependencies.answering_is_safe(panel(was, made), panel(now, made), heard.to, id, found)
-    prove every other: EditId { draft_is_sound(now, made, other) } by {
-      prove draft_is_sound(was, made, other)
-    }
-
-    prove every envelope in sent { is_truthful(panel(now, made), envelope) }
   } else if now[Int(heard.to)].keeps_findings(was[Int(heard.to)]) {
     asking_is_safe(was, now, made, sent, heard.to, more)
   } else if heard.message is :conflicts(id, found)
       and was[Int(heard.to)].drafted.get(id) is some(before)
       and now[Int(heard.to)].drafted.get(id) is some(after) {
     prove identical(panel(now, made), panel(was, made))
-    prove id.author == heard.to and draft_is_sound(was, made, id)
     dependencies.adding_is_safe(
       panel(now, made),
       id,
@@ -424,9 +400,6 @@ proof fn hearing_is_safe(
       heard.from,
       found,
     )
-    prove every other: EditId { draft_is_sound(now, made, other) } by {
-      prove draft_is_sound(was, made, other)
-    }
 
     requests_are_truthful(now, made, heard.to, more)
   }

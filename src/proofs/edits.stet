@@ -12,16 +12,5 @@ pub fn may_swap(start: Catalog, a: Edit, b: Edit) -> Bool {
   one_way.apply(b)
   other_way.apply(b)
   other_way.apply(a)
-  proof same_texts_are_equal(one_way, other_way)
   one_way == other_way
-}
-
-pub proof fn same_texts_are_equal(ours: Catalog, theirs: Catalog) {
-  require every key: Text {
-    ours.texts.has(key) == theirs.texts.has(key) and ours.text(key) == theirs.text(key)
-  }
-
-  claim ours == theirs
-
-  prove every key: Text { ours.texts.get(key) == theirs.texts.get(key) }
 }

@@ -42,8 +42,6 @@ pub spec fn Node.may_send(self, envelopes: [Envelope]) -> Bool {
   every sent in envelopes { sent.from == @me and @stands_by(sent.message) }
 }
 
-pub proof fn standing_still(node: Node) { claim node.has_moved_on(node) }
-
 proof fn moves_join(first: Node, second: Node, third: Node, sent: [Envelope]) {
   require second.has_moved_on(first) and third.has_moved_on(second) and second.may_send(sent)
 

@@ -69,8 +69,6 @@ pub proof fn replays_match(start: Catalog, key: Text, ours: Trail, theirs: Trail
   } else if j > 0 and not touches(theirs.log[j - 1], key) {
     replays_match(start, key, ours, theirs, i, j - 1)
   } else if i > 0 and j > 0 {
-    prove theirs.position(ours.ids[i - 1]) == j - 1
-    prove ours.position(theirs.ids[j - 1]) == i - 1
     replays_match(start, key, ours, theirs, i - 1, j - 1)
   }
 }

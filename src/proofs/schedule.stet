@@ -24,8 +24,6 @@ pub proof fn runs_once_ready(schedule: Schedule, ready: SpecSet<EditId>, id: Edi
   }
 
   claim schedule.ran.has(id)
-
-  prove is_closed(schedule.committed, ready)
 }
 
 // Take two offices that agree on the edits that both have committed, and two edits of which one
