@@ -18,7 +18,7 @@ The spec leaves these open. Each says what the program does for now.
 2. Of two conflicting edits that are both committed as themselves, at least one depends on the
    other. No edit lists one that it doesn't conflict with.
 3. No office runs an edit twice, or before everything that it depends on, directly or indirectly,
-   is committed there.
+   is committed there. It runs the edit as soon as that's so.
 4. Conflicting edits run in the same order at every office.
 5. Offices that have run the same edits have the same text.
 6. An abandoned edit holds nobody up for good. Offices that are up and can reach a majority settle

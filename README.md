@@ -51,26 +51,42 @@ edits to a single string take about 20 seconds and 2.6 GB.
 
 ## What's proved, checked and tested
 
-**Proved** of the code in src/agreement.stet and src/dependencies.stet, however messages are
-delayed, lost or repeated:
-- Two offices never settle an edit differently, whoever crashes. It's settled as a blank or as what
-  its author proposed.
-- If two conflicting edits have each gathered a majority's answers, one lists the other. No edit
-  lists one that it doesn't conflict with.
-
-It's also proved that a node's graph has just the dependencies that were agreed, and that running
-an edit leaves alone the strings that it doesn't name.
+**Proved** of the three nodes that the command runs, for any edits and crashes, however messages are
+delayed, lost or repeated. The theorems are at the top of src/proofs/cluster.stet, and the numbers
+are those of the rules in NOTES.md.
+- Two offices never settle an edit differently. It's settled as a blank, or as the edit that its
+  author made, with just the list that the author gathered from a majority (1).
+- Of two conflicting edits that are settled as themselves, one lists the other. No edit lists one
+  that it doesn't conflict with (2).
+- No office runs an edit twice, or before all that it depends on, directly or not, is settled there.
+  It runs the edit as soon as that's so (3).
+- If one office ran an edit before a conflicting one, and neither is a blank, any office that has
+  run the second ran the first before it (4).
+- An office's text is the starting text, with its edits applied in the order that it ran them. Edits
+  that don't conflict may swap places, and offices that have run the same edits have one text (5).
+- What an office has seen, promised, voted for and run survives its crash.
+- An edit becomes a blank only if a majority joined a takeover without having voted for its author's
+  own proposal.
+- The simulated network delivers only messages that an office has sent.
 
 **Checked on every call.** The search for cycles isn't proved. Each group of edits that it finds is
-checked before it runs, and the program panics if that fails. It's proved that the check is enough:
-- No edit runs twice, or before all that it depends on, directly or not, is committed.
-- If one of two edits depends on the other, offices that agree on the graph run them in one order.
+checked before it runs, and so is that the groups include the edit that was ready. The program
+panics if either check fails. The proofs of rules 3, 4 and 5 rest on those checks.
+
+**Where the proofs stop.** They're for exactly three offices, and say nothing of a run that panics.
+A crash is a call that drops the drafts and ballots under way, as there's no disk. Offices that
+never settled anything would satisfy them all.
 
 **Only tested,** on written and generated stories:
-- That src/node.stet joins those parts correctly: it gives each message to the right part, proposes
-  the list that was gathered, and changes the text in the schedule's order.
-- That every edit is settled and run in the end, and that the offices then have the same text.
-- The network, the script's format and the report.
+- That offices which can reach a majority settle and run every edit that they've heard of (6). The
+  stories include an office that never comes back, a link that stays cut, and up to 60% loss.
+- When an office takes an edit over, and so how few edits become blanks. A takeover needs the
+  silence that NOTES.md gives. With no loss, an edit stays itself if its author is in touch with
+  another office for two round trips. In a run of 600 edits, 20% loss blanks none, and 50% loss
+  blanks at most 12.
+- That the search for cycles passes its checks, and which fixed order a cycle runs in.
+- That the simulation plays the story's events as written, the network's delays and losses, the
+  script's format and the report.
 
 After each run, the command also compares the offices' outcomes, orders and texts.
 
@@ -83,7 +99,8 @@ After each run, the command also compares the offices' outcomes, orders and text
 | agreement.stet | Settling an edit as itself or a blank |
 | schedule.stet | The order of execution, with the check in cycles.stet |
 | edits.stet | Edits, and what they do to the text |
-| network.stet, simulation.stet | The simulated network, and the loop that drives the nodes |
+| cluster.stet | The three nodes together, and all that can happen to them |
+| network.stet, simulation.stet | The simulated network, and the loop that drives the cluster |
 | script.stet, invention.stet | Reading and inventing stories |
 | report.stet, trace.stet, audit.stet | What the command prints and checks |
-| proofs/ | The theorems above, each at the top of its file |
+| proofs/ | The theorems above, and each part's share of their proof |
