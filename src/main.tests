@@ -103,6 +103,15 @@ test "control characters in a string don't reach the terminal" with scenarios {
   })
 }
 
+test "a direction mark in a string isn't left out of the report" with scenarios {
+  mark = each("\u{200e}", "\u{200f}", "\u{61c}")
+  with_tool(() => {
+    printed = run_command("run", input: "0 tokyo set title a{mark}b").stdout
+    expect printed.contains("T1  set title 'a\u{fffd}b'")
+    expect printed.count("title  \"a\u{fffd}b\"") == 3
+  })
+}
+
 test "a wrong script or option is refused" with scenarios {
   with_tool(() => {
     expect run_command("run nope") == refusal(`"nope": no such file or folder`)
