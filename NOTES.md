@@ -43,4 +43,4 @@ The spec leaves these open. Each says what the program does for now.
 - A run ends once the offices that are up have settled all that they've heard of, or after 1,000
   round trips in which nothing was settled. Ending with no majority isn't a fault.
 - The graph shows an edit as settled if any office has settled it, even one that's down.
-- Control characters in a string are printed as U+FFFD.
+- Control characters and direction marks in a string are printed as U+FFFD.

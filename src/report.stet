@@ -1,4 +1,5 @@
 // Describes the end of a run: the graph, and what each office ran and now holds.
+import printf
 import unicode
 import ./node { Node }
 import ./offices { EditId, spaced }
@@ -23,7 +24,8 @@ pub fn describe(done: Simulation) -> Text {
 fn section(title: Str, rows: [List<Text>]) -> Text { "{title}\n{indented(rows)}" }
 
 fn indented(rows: [List<Text>]) -> Text {
-  unicode.format_table(rows, []).lines().map(line => "  {line}\n").join("")
+  safe_rows = rows.map(row => row.map(cell => printf.replace_control_chars(cell)))
+  unicode.format_table(safe_rows, []).lines().map(line => "  {line}\n").join("")
 }
 
 fn graph_row(done: Simulation, id: EditId) -> List<Text> {
