@@ -112,6 +112,18 @@ test "a direction mark in a string isn't left out of the report" with scenarios 
   })
 }
 
+test "a long edit doesn't widen the other lines of the graph" with scenarios {
+  paragraph = "word ".repeat(400)
+  with_tool(() => {
+    story = "0 tokyo set title Cart\n0 tokyo set help '{paragraph}'\n0 tokyo set menu Shop"
+    expect run_command("run", input: story).stdout.lines()[1..4] == [
+      "  T1  set title Cart  depends on nothing",
+      "  T2  set help '{paragraph}'  depends on nothing",
+      "  T3  set menu Shop   depends on nothing",
+    ]
+  })
+}
+
 test "a wrong script or option is refused" with scenarios {
   with_tool(() => {
     expect run_command("run nope") == refusal(`"nope": no such file or folder`)
