@@ -44,3 +44,4 @@ The spec leaves these open. Each says what the program does for now.
   round trips in which nothing was settled. Ending with no majority isn't a fault.
 - The graph shows an edit as settled if any office has settled it, even one that's down.
 - Control characters and direction marks in a string are printed as U+FFFD.
+- An edit or a key that's wider than 80 columns is printed whole, and doesn't widen other lines.

@@ -7,6 +7,9 @@ import ./schedule { Schedule }
 import ./script
 import ./simulation { Simulation }
 
+// A wider cell sticks out of its column, or one long text would pad every line to its length.
+const max_column_width = 80
+
 pub fn describe(done: Simulation) -> Text {
   var sections: List<Text> = [
     section("Graph", done.cluster.made.map((id, _) => graph_row(done, id))),
@@ -24,8 +27,31 @@ pub fn describe(done: Simulation) -> Text {
 fn section(title: Str, rows: [List<Text>]) -> Text { "{title}\n{indented(rows)}" }
 
 fn indented(rows: [List<Text>]) -> Text {
-  safe_rows = rows.map(row => row.map(cell => printf.replace_control_chars(cell)))
-  unicode.format_table(safe_rows, []).lines().map(line => "  {line}\n").join("")
+  widths = column_widths(rows)
+  var text = ""
+  for row in rows {
+    for at, cell in row {
+      width = if at < row.size - 1 { widths[at] } else { 0 }
+      text.add("  {unicode.pad_end(printf.replace_control_chars(cell), width)}")
+    }
+
+    text.push('\n')
+  }
+
+  text
+}
+
+fn column_widths(rows: [List<Text>]) -> List<Int> {
+  var widths = List<Int>()
+  for row in rows {
+    widths.grow_to(row.size, 0)
+    for at, cell in row {
+      width = unicode.display_width(printf.replace_control_chars(cell))
+      if width <= max_column_width { widths[at] = max(widths[at], width) }
+    }
+  }
+
+  widths
 }
 
 fn graph_row(done: Simulation, id: EditId) -> List<Text> {
