@@ -87,6 +87,14 @@ test "a trace follows an abandoned edit until it's a blank" with scenarios {
   })
 }
 
+test "a trace names a conflicting edit once, however many strings the two share" with scenarios {
+  story = "0 tokyo rename a b in title help\n900 lisbon rename b c in title help"
+  with_tool(() => {
+    printed = run_command("run --trace", input: story).stdout
+    expect printed.contains("tokyo -> lisbon: L1 conflicts with T1\n")
+  })
+}
+
 test "what invent prints can be run" with scenarios {
   with_tool(() => {
     story = run_command("invent --seed 4 --edits 9 --crashes 0").stdout
