@@ -49,6 +49,11 @@ pub spec fn Witness.has_answered(
 pub fn Witness.record(edit self, id: EditId, new_edit: Edit) -> List<EditId> {
   claim @has_answered(old self, id, new_edit, result)
 
+  // It names each edit once.
+  claim every j in 0..result.size {
+    every i in 0..j { result[i] != result[j] }
+  }
+
   var conflicts = List<EditId>()
   for at, key in new_edit.keys {
     invariant @is_after_noting(old self, id, new_edit.keys[..at])
