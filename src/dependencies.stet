@@ -54,7 +54,7 @@ pub fn Witness.record(edit self, id: EditId, new_edit: Edit) -> List<EditId> {
     every i in 0..j { result[i] != result[j] }
   }
 
-  var conflicts = List<EditId>()
+  var conflicts = Set<EditId>()
   for at, key in new_edit.keys {
     invariant @is_after_noting(old self, id, new_edit.keys[..at])
     invariant every other: EditId {
@@ -67,7 +67,7 @@ pub fn Witness.record(edit self, id: EditId, new_edit: Edit) -> List<EditId> {
     ids.push_unique(id)
   }
 
-  conflicts
+  conflicts.keys()
 }
 
 // The answers that an author has for one of its edits.
