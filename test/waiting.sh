@@ -11,20 +11,31 @@ play() {
   test "$ran" -eq "$2" || { echo "$1: ran $ran edits"; exit 1; }
 }
 
-# Renames at Tokyo, each of which shares a string with the one before.
-chain() {
-  awk -v n=$edits 'BEGIN { for (i = 0; i < n; i++) print "60 tokyo rename a b in s" i, "s" i + 1 }'
+# Renames at Tokyo, which link all the strings to s0. Takes an awk expression for the earlier
+# strings that the rename of string i also names.
+linked() {
+  awk "BEGIN {
+    for (i = 1; i <= $edits; i++) print 60, \"tokyo rename a b in\", \"s\" i, $1
+  }"
 }
 
-{
-  printf '%s\n' '0 lisbon set s0 x' '1 lisbon crash' '400 nairobi crash'
-  chain
-} > story
-play 'a chain that waits for good' 0
+# A chain, a tree, a ladder, and a chain with random shortcuts.
+for shape in \
+  '"s" i - 1' \
+  '"s" int(i / 2)' \
+  '"s" i - 1, (i > 1 ? "s" i - 2 : "")' \
+  '"s" i - 1, (i > 20 ? "s" i - 2 - int(rand() * 18) : "")'
+do
+  {
+    printf '%s\n' '0 lisbon set s0 x' '1 lisbon crash' '400 nairobi crash'
+    linked "$shape"
+  } > story
+  play "$shape, waiting for good" 0
 
-{
-  printf '%s\n' '0 lisbon set s0 x' '0 nairobi set s0 y' '1 lisbon crash' '1 nairobi crash'
-  echo '2 lisbon restart'
-  chain
-} > story
-play 'a chain that waits for two abandoned edits' $edits
+  {
+    printf '%s\n' '0 lisbon set s0 x' '0 nairobi set s0 y' '1 lisbon crash' '1 nairobi crash'
+    echo '2 lisbon restart'
+    linked "$shape"
+  } > story
+  play "$shape, waiting for two abandoned edits" $edits
+done
