@@ -3,7 +3,6 @@ import printf
 import unicode
 import ./node { Node }
 import ./offices { EditId, spaced }
-import ./schedule { Schedule }
 import ./script
 import ./simulation { Simulation }
 
@@ -70,23 +69,16 @@ fn office_section(node: Node, is_down: Bool) -> Text {
   groups = node.schedule.groups()
     .map(group => if group.size > 1 { "({spaced(group)})" } else { spaced(group) })
 
+  causes = node.schedule.causes()
+  waiting = causes.keys().sorted_by(id => id.rank()).map(id => "{id} for {causes[id]}")
   unsettled = node.unsettled.keys().sorted_by(id => id.rank()).map(id => "{id}")
   texts =
     node.catalog.texts.keys().sorted().map(key => [key, "\"{node.catalog.texts[key]}\""].list())
   "{node.me.name}{if is_down { " (down)" } else { "" }}\n"
     + listed("Ran", groups, " ")
-    + listed("Waiting", waits(node.schedule), ", ")
+    + listed("Waiting", waiting, ", ")
     + listed("Not settled", unsettled, " ")
     + indented(texts)
-}
-
-// Each committed edit that hasn't run, with an edit that it's waiting for.
-fn waits(schedule: Schedule) -> List<Text> {
-  waiting = schedule.committed.keys().filter(id => not schedule.ran.has(id))
-  waiting.sorted_by(id => id.rank()).map(id => {
-    missing = schedule.missing_for(id) else panic("{id} is ready, but didn't run")
-    "{id} for {missing}"
-  })
 }
 
 // A line with a label, or nothing if there are no items.

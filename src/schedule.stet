@@ -10,6 +10,9 @@ import ./offices { EditId }
 
 type Waiters = Map<EditId, List<EditId>>
 
+// For edits that are waiting, an uncommitted edit that each depends on, directly or not.
+pub type Causes = Map<EditId, EditId>
+
 pub type Schedule {
   // The dependencies of each committed edit.
   pub readonly committed: Map<EditId, List<EditId>> = Map(),
@@ -68,14 +71,15 @@ pub fn Schedule.commit(edit self, id: EditId, dependencies: [EditId]) -> List<Ed
   }
 
   // Whatever waited for this edit now waits for what it does, and needs no search of its own.
-  if @missing_for(id) is some(missing) {
+  if @missing_for(id, Map()) is some(missing) {
     wait_for(edit @waiters, missing, candidates)
     return []
   }
 
-  var ready = List<EditId>()
+  var ready = List<EditId>(), found = Causes()
   for at, candidate in candidates {
     invariant @ran.keys() == (old @ran).keys() + ready
+    invariant causes_are_real(@committed, found)
     invariant waits_are_real(@committed, @waiters)
     invariant every other: EditId {
       if @committed.has(other) {
@@ -84,7 +88,8 @@ pub fn Schedule.commit(edit self, id: EditId, dependencies: [EditId]) -> List<Ed
     }
 
     if @ran.has(candidate) { continue }
-    if @missing_for(candidate) is some(missing) {
+    if @missing_for(candidate, found) is some(missing) {
+      found[candidate] = missing
       wait_for(edit @waiters, missing, [candidate])
       continue
     }
@@ -126,8 +131,11 @@ fn Schedule.run_through(edit self, id: EditId) -> List<EditId> {
   ready
 }
 
-// The nearest edit that `id` depends on, directly or not, and that isn't committed.
-pub fn Schedule.missing_for(self, id: EditId) -> EditId? {
+// An edit that `id` depends on, directly or not, and that isn't committed. The search stops at any
+// edit whose cause has been found, so a long chain isn't followed again for each of its edits.
+fn Schedule.missing_for(self, id: EditId, found: Causes) -> EditId? {
+  proved require causes_are_real(@committed, found)
+
   claim if result is some(missing) {
     not @committed.has(missing) and reaches(@committed, id, missing)
   }
@@ -137,7 +145,9 @@ pub fn Schedule.missing_for(self, id: EditId) -> EditId? {
   while at < reached.size {
     invariant every other in reached { reaches(@committed, id, other) }
 
-    needed = @still_needed_by(reached.key_at(at))
+    next = reached.key_at(at)
+    if found.get(next) is some(missing) { return missing }
+    needed = @still_needed_by(next)
     prove every need in needed { reaches(@committed, id, need) }
     if needed.first_where(need => not @committed.has(need)) is some(missing) { return missing }
     reached.extend(needed)
@@ -210,4 +220,32 @@ fn Schedule.may_run(self, group: [EditId]) -> Bool {
 // The edits that have run, in order, in their groups.
 pub fn Schedule.groups(self) -> List<List<EditId>> {
   @ran.keys().chunks_by(id => @ran[id]).map(group => copy group)
+}
+
+// Each committed edit that hasn't run, with an edit that it's waiting for.
+pub fn Schedule.causes(self) -> Causes {
+  proved require @is_prompt()
+
+  claim causes_are_real(@committed, result)
+  claim every id, _ in @committed { @ran.has(id) or result.has(id) }
+
+  var causes = Causes()
+  for cause, ids in @waiters {
+    invariant every id: EditId {
+      every done: EditId {
+        if waits(@waiters, id, done) and not _rest.has(done) { causes.has(id) }
+      }
+    }
+
+    spec before = causes
+    for at, id in ids {
+      invariant every other: EditId {
+        if before.has(other) or ids[..at].has(other) { causes.has(other) }
+      }
+
+      causes[id] = cause
+    }
+  }
+
+  causes
 }

@@ -4,7 +4,7 @@ test "an edit waits for what it depends on indirectly, and others don't wait wit
   var schedule = Schedule {}
   expect schedule.commit(lisbon(1), [nairobi(1)]) == []
   expect schedule.commit(nairobi(1), [tokyo(1)]) == []
-  expect schedule.missing_for(lisbon(1)) == tokyo(1)
+  expect schedule.causes().get(lisbon(1)) == tokyo(1)
   expect schedule.commit(lisbon(2), []) == [lisbon(2)]
   expect schedule.commit(tokyo(1), []) == [tokyo(1), nairobi(1), lisbon(1)]
 }
@@ -67,6 +67,13 @@ test "any graph, committed in any order, runs as a plain model says" (
     for a in numbers {
       is_ready = numbers.all(b => not reaches[a][b] or committed.has(b))
       expect order.count(id => id == lisbon(a)) == if is_ready { 1 } else { 0 }
+
+      // Until then it's said to be waiting, for an edit that it really lacks.
+      cause = schedule.causes().get(lisbon(a))
+      expect (cause is not none) == (committed.has(a) and not is_ready)
+      if cause is some(missing) {
+        expect reaches[a][missing.number] and not committed.has(missing.number)
+      }
     }
   }
 

@@ -95,6 +95,10 @@ spec fn waits_are_real(graph: Graph, waiters: Waiters) -> Bool {
   }
 }
 
+spec fn causes_are_real(graph: Graph, causes: Causes) -> Bool {
+  every id, cause in causes { not graph.has(cause) and reaches(graph, id, cause) }
+}
+
 spec fn is_cycle(graph: Graph, group: [EditId]) -> Bool {
   every a in group {
     every b in group { reaches(graph, a, b) }
