@@ -39,3 +39,14 @@ do
   } > story
   play "$shape, waiting for two abandoned edits" $edits
 done
+
+# Takes the milliseconds between Tokyo's edits, each of which is to a string of its own.
+unrelated() {
+  awk "BEGIN { for (i = 0; i < $edits; i++) printf \"%.0f tokyo set s%d x\n\", i * $1, i }"
+}
+
+{
+  printf '%s\n' '0 tokyo cut lisbon' '0 tokyo cut nairobi' '9000000000 tokyo mend lisbon'
+  unrelated 60000
+} > story
+play 'an edit a minute at an office that is cut off' $edits
