@@ -40,13 +40,26 @@ do
   play "$shape, waiting for two abandoned edits" $edits
 done
 
-# Takes the milliseconds between Tokyo's edits, each of which is to a string of its own.
+# Takes the milliseconds between the edits, and the offices that each make one then.
 unrelated() {
-  awk "BEGIN { for (i = 0; i < $edits; i++) printf \"%.0f tokyo set s%d x\n\", i * $1, i }"
+  for office in $2; do
+    awk "BEGIN { for (i = 0; i < $edits; i++) print i * $1, \"$office set $office\" i, 1 }"
+  done
 }
 
-{
-  printf '%s\n' '0 tokyo cut lisbon' '0 tokyo cut nairobi' '9000000000 tokyo mend lisbon'
-  unrelated 60000
-} > story
-play 'an edit a minute at an office that is cut off' $edits
+# Each way for Tokyo to be alone, while it edits quickly or slowly, and Lisbon does too or doesn't.
+for outage in \
+  '0 tokyo cut lisbon;0 tokyo cut nairobi' \
+  '0 tokyo cut lisbon;0 nairobi crash' \
+  '0 lisbon crash;0 nairobi crash'
+do
+  for pause in 100 60000; do
+    for editors in tokyo 'tokyo lisbon'; do
+      {
+        echo "$outage;9000000000 lisbon restart;9000000000 tokyo mend lisbon" | tr ';' '\n'
+        unrelated $pause "$editors"
+      } > story
+      play "$outage, with edits by $editors every $pause ms" $edits
+    done
+  done
+done
