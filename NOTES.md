@@ -40,8 +40,11 @@ The spec leaves these open. Each says what the program does for now.
   nothing.
 - A script's events may be in any order. Those with the same time happen in the order written.
 - A cut link loses the messages that are on it, and offices don't pass messages on for each other.
-- A run ends once the offices that are up have settled all that they've heard of, or after 1,000
-  round trips in which nothing was settled. Ending with no majority isn't a fault.
+- An office that can reach nobody makes no more checks once all it has left to do is repeat its
+  requests. The next message, crash, restart, cut or mend starts them again.
+- A run skips to the next event, or ends, once the other offices that are up have settled all that
+  they've heard of, or after 1,000 round trips with no event in which nothing was settled. Ending
+  with no majority isn't a fault.
 - The graph shows an edit as settled if any office has settled it, even one that's down.
 - Control characters and direction marks in a string are printed as U+FFFD.
 - An edit or a key that's wider than 80 columns is printed whole, and doesn't widen other lines.

@@ -13,8 +13,7 @@ pub fn faults(done: Simulation) -> List<Text> {
       }
 
       // Two offices that can talk are a majority.
-      can_talk = not done.down.has(a) and not done.down.has(b) and done.network.is_linked(a, b)
-      if can_talk and not done.have_settled([a, b]) {
+      if done.can_talk(a, b) and not done.have_settled([a, b]) {
         found.push("{a.name} and {b.name} are linked, but didn't settle every edit in time")
       }
     }

@@ -147,6 +147,12 @@ pub fn Node.tick(edit self) -> List<Envelope> {
   sent
 }
 
+// Whether it has a request out for each unsettled edit. Until it gets a message or crashes, its
+// ticks then only repeat those.
+pub fn Node.is_only_repeating(self) -> Bool {
+  @unsettled.all((id, _) => @drafts.has(id) or @agreements[id].request() is not none)
+}
+
 pub fn Node.crash(edit self) {
   claim @has_moved_on(old self)
 

@@ -30,6 +30,8 @@ pub type Simulation {
   // The edits that were never made, because their office was down.
   pub readonly refused: List<Event> = [],
   pub readonly now: Int = 0,
+  // The offices that would only repeat their requests to nobody, and so aren't ticked.
+  paused: Set<Office> = Set(),
   next_tick: Int = 0,
   idle_ticks: Size = 0,
 }
@@ -63,6 +65,14 @@ pub fn Simulation.offices_up(self) -> List<Office> {
   Office.all.filter(office => not @down.has(office))
 }
 
+pub fn Simulation.can_talk(self, a: Office, b: Office) -> Bool {
+  a != b and not @down.has(a) and not @down.has(b) and @network.is_linked(a, b)
+}
+
+fn Simulation.offices_at_work(self) -> List<Office> {
+  @offices_up().filter(office => not @paused.has(office))
+}
+
 // Whether these offices have all settled every edit that any of them has heard of.
 pub fn Simulation.have_settled(self, offices: [Office]) -> Bool {
   offices.all(
@@ -74,7 +84,7 @@ pub fn Simulation.have_settled(self, offices: [Office]) -> Bool {
 // pause in a story costs nothing.
 fn Simulation.run_until<E>(edit self, end: Int, watch: fn(Simulation, Step) fails E) {
   loop {
-    is_resting = @idle_ticks >= max_idle_ticks or @have_settled(@offices_up())
+    is_resting = @idle_ticks >= max_idle_ticks or @have_settled(@offices_at_work())
     tick_time = if is_resting { end } else { max(@next_tick, @now) }
     arrival = @network.next_arrival() else end
     if min(tick_time, arrival) >= end { return }
@@ -86,12 +96,17 @@ fn Simulation.run_until<E>(edit self, end: Int, watch: fn(Simulation, Step) fail
 fn Simulation.tick(edit self) {
   @next_tick = @now + @network.longest_round_trip()
   @idle_ticks += 1
-  for office in @offices_up() { @send(@cluster.tick(office)) }
+  for office in @offices_at_work() {
+    @send(@cluster.tick(office))
+    is_alone = not Office.all.any(other => @can_talk(office, other))
+    if is_alone and @node(office).is_only_repeating() { @paused.add(office) }
+  }
 }
 
 fn Simulation.deliver<E>(edit self, watch: fn(Simulation, Step) fails E) {
   envelope = @network.deliver() else panic("a message was due")
   if @down.has(envelope.to) { return }
+  @paused.swap_remove(envelope.to)
   settled_before = @node(envelope.to).schedule.committed.size
   answers = @cluster.deliver(envelope)
   if @node(envelope.to).schedule.committed.size > settled_before { @idle_ticks = 0 }
@@ -102,6 +117,7 @@ fn Simulation.deliver<E>(edit self, watch: fn(Simulation, Step) fails E) {
 fn Simulation.act(edit self, event: Event) {
   @now = event.time
   @idle_ticks = 0
+  if event.action is not :make(_, _) { @paused.clear() }
   match event.action {
     :make(office, _) if @down.has(office) => @refused.push(event)
     :make(office, content) => @send(@cluster.make(office, content))

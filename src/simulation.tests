@@ -45,6 +45,24 @@ test "a run ends with no majority, and goes on if one comes back" {
   expect play(events + [(1 << 40, :mend(:lisbon, :nairobi))]).titles() == ["L", "L", ""]
 }
 
+test "an office that's alone takes over what it hears of, even after its ticks have paused" (
+  seed: Int,
+) {
+  events: List<(Size, Action)> = [
+    (0, :crash(:nairobi)),
+    (0, :make(:lisbon, append("title"))),
+    (0, :crash(:lisbon)),
+    (0, :make(:tokyo, append("help"))),
+  ]
+
+  done = play(events, Conditions { seed })
+  expect done.now < 2000
+
+  var node = copy done.node(:tokyo)
+  _ = node.tick()  // It takes two to repeat a request.
+  expect node.tick().any(sent => sent.message == :agree(lisbon(1), :prepare(5)))
+}
+
 test "on a sound network no edit becomes a blank, whatever the delay" (
   seed: Int,
   max_delay: network.Delay,
