@@ -63,6 +63,27 @@ test "an office that's alone takes over what it hears of, even after its ticks h
   expect node.tick().any(sent => sent.message == :agree(lisbon(1), :prepare(5)))
 }
 
+// Lisbon is alone with an abandoned edit, and crashes just after each time that it takes it over.
+// Then Nairobi comes back, whose ballots are too low for Lisbon to answer.
+test "a majority settles an edit, however often it has been taken over" {
+  var events: List<(Size, Action)> = [
+    (0, :crash(:tokyo)),
+    (0, :crash(:nairobi)),
+    (0, :make(:lisbon, append("title"))),
+  ]
+
+  var time: Size = 1
+  for takeovers in 0..995 {
+    events.extend([(time, :crash(:lisbon)), (time, :restart(:lisbon))])
+    time += (6 + takeovers) * 100
+  }
+
+  events.extend([(time, :crash(:lisbon)), (time, :restart(:lisbon)), (time, :restart(:nairobi))])
+  done = play(events)
+  expect done.node(:nairobi).outcome(lisbon(1)) == :blank
+  expect audit.faults(done) == []
+}
+
 test "on a sound network no edit becomes a blank, whatever the delay" (
   seed: Int,
   max_delay: network.Delay,
