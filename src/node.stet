@@ -187,7 +187,7 @@ fn Node.chase(edit self, id: EditId) -> List<Envelope> {
 
 // Each office waits a different time, and longer after each takeover, so that they don't keep
 // interrupting each other.
-fn patience(office: Office, round: Int) -> Int { ticks_to_take_over + 2 * Int(office) + round }
+pub fn patience(office: Office, round: Int) -> Int { ticks_to_take_over + 2 * Int(office) + round }
 
 fn Node.note_news(edit self, id: EditId) {
   if edit @unsettled.get(id) is some(ticks) { ticks = 0 }

@@ -2,12 +2,17 @@
 import ./cluster { Cluster }
 import ./edits { Catalog, Edit }
 import ./network { Conditions, Network }
-import ./node { Envelope, Node }
+import ./node { Envelope, Node, patience }
 import ./offices { Office }
 
 // After this many ticks in which nothing is settled anywhere, the offices are taken to be stuck,
 // and the simulation skips to the story's next event or ends.
 const max_idle_ticks = 1000
+
+// An office that's only waiting to take over isn't stuck. It has as long again to finish.
+claim every office: Office {
+  every round: Size { 2 * patience(office, round) < max_idle_ticks }
+}
 
 pub type Action =
   | make(Office, Edit)
