@@ -31,7 +31,8 @@ The spec leaves these open. Each says what the program does for now.
   promised, voted for and run survives, and what it had already sent may still arrive.
 - Each office checks its unsettled edits once a round trip, which is twice `--max-delay`. It takes
   one over at the 6th check in a row with no news of it in Lisbon, the 8th in Nairobi and the 10th
-  in Tokyo, so after at least 5, 7 or 9 round trips. It waits one more after each takeover.
+  in Tokyo, so after at least 5, 7 or 9 round trips. It waits one more after each takeover, up to
+  400 more.
 - An edit that's taken over gets the latest vote of the majority that answers, or a blank if they
   have none. So one that a majority has voted for as its author proposed it stays itself.
 - A blank depends on nothing and changes nothing. It still shows in the order that an office ran.

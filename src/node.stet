@@ -15,6 +15,9 @@ const ticks_to_repeat = 2
 // The same, before an office takes the edit for abandoned.
 const ticks_to_take_over = 6
 
+// The most ticks that earlier takeovers of an edit add to that.
+const max_back_off = 400
+
 pub type Message =
   | gather(EditId, Edit)              // asks which edits conflict with this one
   | conflicts(EditId, List<EditId>)   // answers that
@@ -187,7 +190,9 @@ fn Node.chase(edit self, id: EditId) -> List<Envelope> {
 
 // Each office waits a different time, and longer after each takeover, so that they don't keep
 // interrupting each other.
-pub fn patience(office: Office, round: Int) -> Int { ticks_to_take_over + 2 * Int(office) + round }
+pub fn patience(office: Office, round: Int) -> Int {
+  ticks_to_take_over + 2 * Int(office) + min(round, max_back_off)
+}
 
 fn Node.note_news(edit self, id: EditId) {
   if edit @unsettled.get(id) is some(ticks) { ticks = 0 }
