@@ -104,6 +104,42 @@ test "what invent prints can be run" with scenarios {
   })
 }
 
+test "each option reaches the network or the invented story" with scenarios {
+  with_tool(() => {
+    story = "0 tokyo set title Cart"
+    request = "tokyo -> lisbon: what conflicts with T1?"
+    plain = run_command("run --trace", input: story).stdout
+    expect plain.count(request) == 1
+    expect run_command("run --trace --duplicates 100", input: story).stdout.count(request) == 2
+    expect run_command("run --trace --seed 2", input: story).stdout != plain
+
+    invented = run_command("invent --strings 4 --crashes 2 --cuts 3").stdout
+    expect invented.count("string ") == 4
+    expect invented.count(" crash") == 2 and invented.count(" cut ") == 3
+  })
+}
+
+test "the report gives each office's own text exactly, and what any of them settled"
+    with scenarios {
+  office = each("lisbon", "nairobi", "tokyo")
+  others = ["lisbon", "nairobi", "tokyo"].filter(other => other != office)
+  story = """
+    string title Old
+    0   {office} crash
+    0   {others[0]} set title ' My  cart '
+    900 {others[0]} crash
+    900 {others[1]} crash
+    900 {office} restart
+    """
+
+  with_tool(() => {
+    printed = run_command("run", input: story).stdout
+    expect printed.contains("set title ' My  cart '  depends on nothing\n")
+    expect printed.contains("\n{office}\n  title  \"Old\"\n")
+    expect printed.count("  title  \" My  cart \"\n") == 2
+  })
+}
+
 test "control characters in a string don't reach the terminal" with scenarios {
   with_tool(() => {
     printed = run_command("run --trace", input: `0 tokyo set title $'a\e[2J\nb'`).stdout

@@ -19,6 +19,14 @@ test "a cycle runs in the order of its ids, between what it needs and what needs
   expect schedule.groups() == [[tokyo(9)], [nairobi(1), tokyo(1), lisbon(2)], [lisbon(1)]]
 }
 
+test "a cycle of 100,000 edits is found, and runs as one group" {
+  var schedule = Schedule {}
+  for number in 1..100_000 { _ = schedule.commit(lisbon(number), [lisbon(number + 1)]) }
+  expect schedule.ran.is_empty()
+  ran = schedule.commit(lisbon(100_000), [lisbon(1)])
+  expect ran == List.filled_by(100_000, at => lisbon(at + 1)) and schedule.groups().size == 1
+}
+
 test "the check refuses a group that's out of order, too small, too large, or has run" {
   var schedule = Schedule {}
   schedule.committed[lisbon(1)] = [tokyo(1)]

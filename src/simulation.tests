@@ -84,6 +84,26 @@ test "a majority settles an edit, however often it has been taken over" {
   expect audit.faults(done) == []
 }
 
+test "a run gives up 1,000 round trips after the last edit was settled, and no sooner" {
+  events = List.filled_by(10, n => Event { time: 0, action: :make(:tokyo, append("{n}")) })
+  var longest_run = 0
+  for seed in 0..20 {
+    var settled = 0, settled_at = 0
+    done = run(Story { events }, Conditions { seed, loss: 97 }, (now, _) => {
+      total = now.cluster.nodes.map(node => node.schedule.committed.size).sum()
+      if total > settled { settled_at = now.now }
+      settled = total
+    })
+
+    if done.have_settled(Office.all) { continue }
+    round_trip = done.network.longest_round_trip()
+    expect 999 * round_trip <= done.now - settled_at <= 1001 * round_trip
+    longest_run = max(longest_run, done.now / round_trip)
+  }
+
+  expect longest_run > 2000
+}
+
 test "on a sound network no edit becomes a blank, whatever the delay" (
   seed: Int,
   max_delay: network.Delay,
