@@ -24,7 +24,6 @@ pub type Network {
   flights: Heap<Flight> = Heap(),
   // Each cut link is here in both directions.
   cuts: Set<(Office, Office)> = Set(),
-  pub readonly sent_count: Size = 0,
 }
 
 pub spec fn Network.carries(self, envelope: Envelope) -> Bool {
@@ -56,7 +55,6 @@ pub fn Network.send(edit self, now: Int, envelope: Envelope) {
     not @carries(other) or (old self).carries(other) or other == envelope
   }
 
-  @sent_count += 1
   if not @is_linked(envelope.from, envelope.to) or @happens(@conditions.loss) { return }
   copies = if @happens(@conditions.duplicates) { 2 } else { 1 }
   for _ in 0..copies {
