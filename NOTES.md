@@ -5,12 +5,16 @@ The spec leaves these open. Each says what the program does for now.
 
 - **Should an edit that became a blank be made again?** It isn't. On a bad network an office can
   also take a slow edit for an abandoned one, so an edit can become a blank though its author never
-  crashed. The report shows what each blank was.
+  crashed. At 70% loss that's about one edit in eight. The report shows what each blank was.
 - **Which fixed order resolves a cycle?** The edits' numbers, and then Lisbon, Nairobi, Tokyo. So
-  inside a cycle, another office's later edit can run before an earlier one.
+  inside a cycle, another office's later edit can run before an earlier one, and an office that has
+  made more edits has the last word. The alternative is to order a cycle by timestamps.
 - **Should a rename match only whole words?** It replaces the exact text wherever it appears in the
   strings that it names, since some languages put no spaces between words. So renaming "cart" also
   changes "cartoon".
+- **Should the report spell out characters that it can't show?** A newline, a tab and a direction
+  mark all print as U+FFFD, so two texts that differ only in those look alike. The alternative is to
+  print escapes, such as `\n`, as a script can.
 
 ## Rules that must always hold
 1. An edit is settled the same way at every office: as itself, with one list of dependencies, or as
@@ -19,7 +23,7 @@ The spec leaves these open. Each says what the program does for now.
    other. No edit lists one that it doesn't conflict with.
 3. No office runs an edit twice, or before everything that it depends on, directly or indirectly,
    is committed there. It runs the edit as soon as that's so.
-4. Conflicting edits run in the same order at every office.
+4. Conflicting edits run in the same order at every office. A blank conflicts with nothing.
 5. Offices that have run the same edits have the same text.
 6. An abandoned edit holds nobody up for good. Offices that are up and can reach a majority settle
    every edit that any of them has heard of.
@@ -46,6 +50,7 @@ The spec leaves these open. Each says what the program does for now.
 - A run skips to the next event, or ends, once the other offices that are up have settled all that
   they've heard of, or after 1,000 round trips with no event in which nothing was settled. Ending
   with no majority isn't a fault.
+- An edit that's waiting is shown with one of the unsettled edits that it needs, not all of them.
 - The graph shows an edit as settled if any office has settled it, even one that's down.
 - Control characters and direction marks in a string are printed as U+FFFD.
 - An edit or a key that's wider than 80 columns is printed whole, and doesn't widen other lines.

@@ -31,7 +31,8 @@ The first run above begins like this. L2 is Lisbon's second edit, and parenthese
       title   "My basket (cart 1 of 2)"
 
 It exits with 2 for a wrong script or option, and with 1 if offices disagree, or if two that are up
-and linked didn't settle every edit.
+and linked didn't settle every edit, which can happen at about 95% loss and above. It exits with 101
+if it can't write its output.
 
 A script has starting strings, and events that each begin with a time in milliseconds and an office.
 Quotes and `#` comments work as in a shell.
@@ -47,7 +48,8 @@ Quotes and `#` comments work as in a shell.
 
 An edit lists every earlier one that conflicts with it, so the cost grows with the square of the
 edits to one string. A million edits to 100,000 strings take about 30 seconds and 2 GB, and 10,000
-edits to a single string take about 20 seconds and 2.6 GB.
+edits to a single string take about 20 seconds and 2.6 GB. Near 100% loss, edits pile up and every
+one is repeated each round trip, so that cost grows with the square too.
 
 ## What's proved, checked and tested
 
@@ -67,6 +69,8 @@ are those of the rules in NOTES.md.
 - What an office has seen, promised, voted for and run survives its crash.
 - An edit becomes a blank only if a majority joined a takeover without having voted for its author's
   own proposal.
+- For each edit that's waiting, its office can name one that it depends on and that isn't settled
+  there. Printing that is only tested.
 - The simulated network delivers only messages that an office has sent.
 
 **Checked on every call.** The search for cycles isn't proved. Each group of edits that it finds is
@@ -82,11 +86,12 @@ never settled anything would satisfy them all.
   stories include an office that never comes back, a link that stays cut, and up to 60% loss.
 - When an office takes an edit over, and so how few edits become blanks. A takeover needs the
   silence that NOTES.md gives. With no loss, an edit stays itself if its author is in touch with
-  another office for two round trips. In a run of 600 edits, 20% loss blanks none, and 50% loss
-  blanks at most 12.
+  one other office for the two round trips after making it. In one run of 600 edits that don't
+  conflict, 20% loss blanks none, and 50% loss blanks at most 12.
 - That the search for cycles passes its checks, and which fixed order a cycle runs in.
 - That the simulation plays the story's events as written, the network's delays and losses, the
   script's format and the report.
+- That a long outage, or a long chain of waiting edits, doesn't stall the command.
 
 After each run, the command also compares the offices' outcomes, orders and texts.
 
