@@ -1,20 +1,10 @@
 # Notes
 
-## Open questions
-The spec leaves these open. Each says what the program does for now.
-
-- **Should an edit that became a blank be made again?** It isn't. On a bad network an office can
-  also take a slow edit for an abandoned one, so an edit can become a blank though its author never
-  crashed. At 70% loss that's about one edit in eight. The report shows what each blank was.
-- **Which fixed order resolves a cycle?** The edits' numbers, and then Lisbon, Nairobi, Tokyo. So
-  inside a cycle, another office's later edit can run before an earlier one, and an office that has
-  made more edits has the last word. The alternative is to order a cycle by timestamps.
-- **Should a rename match only whole words?** It replaces the exact text wherever it appears in the
-  strings that it names, since some languages put no spaces between words. So renaming "cart" also
-  changes "cartoon".
-- **Should the report spell out characters that it can't show?** A newline, a tab and a direction
-  mark all print as U+FFFD, so two texts that differ only in those look alike. The alternative is to
-  print escapes, such as `\n`, as a script can.
+## Open question
+- **Should an office's strings quote a key that could pass for another?** A key with nothing to
+  escape prints bare there, as the ticket asks, and rule 8 is taken to be about texts. So a key
+  that's literally `$'a\tb'` prints like the key with a tab in it, and a key's trailing spaces look
+  like padding. The graph and the trace quote both.
 
 ## Rules that must always hold
 1. An edit is settled the same way at every office: as itself, with one list of dependencies, or as
@@ -27,9 +17,21 @@ The spec leaves these open. Each says what the program does for now.
 5. Offices that have run the same edits have the same text.
 6. An abandoned edit holds nobody up for good. Offices that are up and can reach a majority settle
    every edit that any of them has heard of.
+7. Of two conflicting edits, neither a blank, if one was committed at any office before the other
+   was made, or the same office made it first, it runs first at every office.
+8. Two different texts never print alike, byte for byte, and no control character or direction mark
+   from a script is printed raw.
 
 ## Other rules
 - Two edits conflict if they name the same string, so two renames may conflict too.
+- A rename replaces the exact text wherever it appears in the strings that it names, and not only
+  whole words. So renaming "cart" also changes "cartoon".
+- The edits of a cycle run by the time that the script gives each, earliest first. Those with the
+  same time run by number, and then Lisbon, Nairobi, Tokyo.
+- Time matters only inside a cycle. Otherwise an edit runs after what it depends on, even if it was
+  made earlier. Lists of dependencies, and those under Waiting and Not settled, go by number and
+  then office.
+- An office knows an edit's time only as it knows the edit's text, from what it's sent.
 - A string that nobody has written is empty, and an edit that names it creates it.
 - A crash loses only the gathering and the ballots that the office had under way. What it has seen,
   promised, voted for and run survives, and what it had already sent may still arrive.
@@ -40,6 +42,8 @@ The spec leaves these open. Each says what the program does for now.
 - An edit that's taken over gets the latest vote of the majority that answers, or a blank if they
   have none. So one that a majority has voted for as its author proposed it stays itself.
 - A blank depends on nothing and changes nothing. It still shows in the order that an office ran.
+- An edit that becomes a blank isn't made again, even if it was only slow and its author never
+  crashed. The report shows what each blank was.
 - An edit at an office that's down is never made and gets no number. The report lists it.
 - Crashing an office that's down, restarting one that's up, or repeating a cut or a mend, does
   nothing.
@@ -52,5 +56,12 @@ The spec leaves these open. Each says what the program does for now.
   with no majority isn't a fault.
 - An edit that's waiting is shown with one of the unsettled edits that it needs, not all of them.
 - The graph shows an edit as settled if any office has settled it, even one that's down.
-- Control characters and direction marks in a string are printed as U+FFFD.
+- A key, text or term with a character that can't be shown prints whole as `$'…'`, in the report and
+  the trace. In an office's strings, that takes the place of the text and its double quotes. Those
+  characters are the controls, the direction marks, U+2028, U+2029 and U+10FE80 to U+10FEFF. U+FFFD
+  is an ordinary character.
+- Inside `$'…'`, a newline, tab, carriage return, backslash and single quote are `\n`, `\t`, `\r`,
+  `\\` and `\'`. Any other character that can't be shown is `\u` and four lowercase hex digits, or
+  above U+FFFF, `\U` and eight. A script can read all of these back, except `\u0000`.
+- Keys sort by what they hold, and columns are measured on what's printed.
 - An edit or a key that's wider than 80 columns is printed whole, and doesn't widen other lines.
