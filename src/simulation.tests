@@ -1,3 +1,4 @@
+import ./agreement { Proposal }
 import ./audit
 import ./blanks { Onlooker }
 import ./edits { conflict }
@@ -110,6 +111,30 @@ test "on a sound network no edit becomes a blank, whatever the delay" (
 ) {
   events = List.filled_by(12, n => (Size(n * 7), Action.make(Office.all[n % 3], append("title"))))
   expect play(events, Conditions { seed, max_delay }).titles().all(title => title.size == 12)
+}
+
+// No story makes offices disagree, so this hands them commits that nobody sent, and that depend on
+// nothing. It's here because only this module's tests can reach into a run.
+test "the audit finds the one office that ran two appends in the opposite order" {
+  (odd, pairs) = each(
+    (Office.lisbon, ["lisbon and nairobi", "lisbon and tokyo"]),
+    (Office.nairobi, ["lisbon and nairobi", "nairobi and tokyo"]),
+    (Office.tokyo, ["lisbon and tokyo", "nairobi and tokyo"]),
+  )
+
+  var done = play([])
+  for to in Office.all {
+    for id in if to == odd { [tokyo(1), lisbon(1)] } else { [lisbon(1), tokyo(1)] } {
+      proposal = Proposal { content: append("title", "{id}"), dependencies: [] }
+      message = node.Message.agree(id, :commit(:itself(Frozen.of(proposal))))
+      _ = done.cluster.deliver(Envelope { from: id.author, to, message })
+    }
+  }
+
+  expect done.titles()[Int(odd)] == "T1L1" and done.titles().count(title => title == "L1T1") == 2
+  if each(false, true) { done.down.add(odd) }
+  expect audit.faults(done)
+    == pairs.map(pair => "{pair} disagree on the order of the edits to title")
 }
 
 // The rules of NOTES.md, from their words, on any story. With few strings and short pauses, most
