@@ -1,7 +1,6 @@
 // The command, which simulates a story and prints how it ended, or invents one to simulate.
 import cli
 import io
-import printf
 import system
 import ./audit
 import ./invention { Recipe, StringCount }
@@ -57,9 +56,7 @@ fn run(options: Run) -> u8 {
   }
 
   done = simulation.run(story, conditions, (state, step) => {
-    if options.trace and trace.line(state.now, step) is some(line) {
-      Console.print(printf.replace_control_chars(line))
-    }
+    if options.trace and trace.line(state.now, step) is some(line) { Console.print(line) }
   })
 
   print_lines(report.describe(done))

@@ -1,8 +1,8 @@
 // Describes the end of a run: the graph, and what each office ran and now holds.
-import printf
 import unicode
 import ./node { Node }
 import ./offices { EditId, spaced }
+import ./quoting { as_key, as_text }
 import ./script
 import ./simulation { Simulation }
 
@@ -31,7 +31,7 @@ fn indented(rows: [List<Text>]) -> Text {
   for row in rows {
     for at, cell in row {
       width = if at < row.size - 1 { widths[at] } else { 0 }
-      text.add("  {unicode.pad_end(printf.replace_control_chars(cell), width)}")
+      text.add("  {unicode.pad_end(cell, width)}")
     }
 
     text.push('\n')
@@ -45,7 +45,7 @@ fn column_widths(rows: [List<Text>]) -> List<Int> {
   for row in rows {
     widths.grow_to(row.size, 0)
     for at, cell in row {
-      width = unicode.display_width(printf.replace_control_chars(cell))
+      width = unicode.display_width(cell)
       if width <= max_column_width { widths[at] = max(widths[at], width) }
     }
   }
@@ -72,8 +72,9 @@ fn office_section(node: Node, is_down: Bool) -> Text {
   causes = node.schedule.causes()
   waiting = causes.keys().sorted_by(id => id.rank()).map(id => "{id} for {causes[id]}")
   unsettled = node.unsettled.keys().sorted_by(id => id.rank()).map(id => "{id}")
-  texts =
-    node.catalog.texts.keys().sorted().map(key => [key, "\"{node.catalog.texts[key]}\""].list())
+  texts = node.catalog.texts.keys()
+    .sorted()
+    .map(key => [as_key(key), as_text(node.catalog.texts[key])].list())
   "{node.me.name}{if is_down { " (down)" } else { "" }}\n"
     + listed("Ran", groups, " ")
     + listed("Waiting", waiting, ", ")

@@ -3,6 +3,7 @@
 import shlex
 import ./edits { Change, Edit, Term }
 import ./offices { Office }
+import ./quoting { as_word }
 import ./simulation { Action, Event, Story }
 
 pub table Problem | message: Str {
@@ -75,7 +76,7 @@ fn parse_rename(from: Text, to: Text, keys: [Text]) -> Edit {
 
 pub fn write(story: Story) -> Text {
   var text = ""
-  for key, start in story.catalog.texts { text.add("string {shlex.join([key, start])}\n") }
+  for key, start in story.catalog.texts { text.add("string {as_word(key)} {as_word(start)}\n") }
   for event in story.events { text.add("{event.time} {write_action(event.action)}\n") }
   text
 }
@@ -91,10 +92,10 @@ pub fn write_action(action: Action) -> Text {
 }
 
 pub fn write_edit(content: Edit) -> Text {
-  keys = content.keys.map(key => shlex.quote(key)).join(" ")
+  keys = content.keys.map(key => as_word(key)).join(" ")
   match content.change {
-    :set(text) => "set {keys} {shlex.quote(text)}"
-    :append(text) => "append {keys} {shlex.quote(text)}"
-    :rename(from, to) => "rename {shlex.join([from, to])} in {keys}"
+    :set(text) => "set {keys} {as_word(text)}"
+    :append(text) => "append {keys} {as_word(text)}"
+    :rename(from, to) => "rename {as_word(from)} {as_word(to)} in {keys}"
   }
 }

@@ -29,6 +29,18 @@ test "comments, blank lines, CR LF and a byte-order mark are skipped" {
   expect write(story) == "1 tokyo set a 'カート #1'\n"
 }
 
+test "every key, text and term is written with its escapes" {
+  text = """
+    string $'a\\tb' $'\\u200f'
+    0 tokyo set $'a\\tb' $'it\\'s\\n'
+    0 tokyo append $'a\\tb' $'\\r'
+    0 tokyo rename $'\\n' $'\\r\\n' in title $'a\\tb'
+
+    """
+
+  expect write(parse(text)) == text
+}
+
 // What's wrong with the second line of a script, if anything.
 fn problem_with(line: Str) -> Problem? {
   _ = parse("string title Cart\n{line}") catch bad {
