@@ -6,7 +6,8 @@ part proofs/agreement
 import ./edits { Edit }
 import ./offices { EditId, Office, is_majority }
 
-pub data Proposal { content: Edit, dependencies: List<EditId> }
+// `time` is when the author made the edit, by its own clock.
+pub data Proposal { content: Edit, time: Size, dependencies: List<EditId> }
 
 // What an edit is settled as. A blank changes nothing and depends on nothing.
 pub type Outcome = itself(Frozen<Proposal>) | blank
@@ -15,6 +16,14 @@ pub fn Outcome.dependencies(self) -> [EditId] {
   match self {
     :itself(proposal) => proposal.dependencies
     :blank => []
+  }
+}
+
+// A blank has no time of its own. It's never in a cycle, so this one is never compared.
+pub fn Outcome.time(self) -> Size {
+  match self {
+    :itself(proposal) => proposal.time
+    :blank => 0
   }
 }
 

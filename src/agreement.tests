@@ -1,7 +1,7 @@
 import ./helpers { append, tokyo }
 
 fn proposal() -> Proposal {
-  Proposal { content: append("title"), dependencies: [tokyo(1)] }
+  Proposal { content: append("title"), time: 0, dependencies: [tokyo(1)] }
 }
 
 fn as_itself() -> Outcome { :itself(Frozen.of(proposal())) }

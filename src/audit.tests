@@ -7,7 +7,7 @@ import ./helpers { append, lisbon, tokyo }
 fn told(commits: [(EditId, Str)], start: Str = "") -> Node {
   var node = Node(:nairobi, Catalog { texts: Map.of_pairs([(copy "title", copy start)]) })
   for (id, ending) in commits {
-    proposal = Proposal { content: append("title", ending), dependencies: [] }
+    proposal = Proposal { content: append("title", ending), time: 0, dependencies: [] }
     _ = node.receive(id.author, :agree(id, :commit(:itself(Frozen.of(proposal)))))
   }
 

@@ -32,7 +32,7 @@ pub fn Cluster.new(catalog: Catalog) -> Cluster {
   Cluster { nodes }
 }
 
-pub fn Cluster.make(edit self, office: Office, content: Edit) -> List<Envelope> {
+pub fn Cluster.make(edit self, office: Office, content: Edit, time: Size) -> List<Envelope> {
   claim @sent == old @sent + result
 
   // The edit gets an id of its own, and the earlier ones stay as they were made.
@@ -44,10 +44,10 @@ pub fn Cluster.make(edit self, office: Office, content: Edit) -> List<Envelope> 
 
   id = @nodes[Int(office)].next_id()
   @made[id] = content
-  requests = @nodes[Int(office)].make(content)
+  requests = @nodes[Int(office)].make(content, time)
   @sent = proof_only(@sent + requests)
   proof agreements_stay_sound(old @nodes, @nodes, old @sent, office, none, requests)
-  proof making_is_safe(old @nodes, @nodes, old @made, @made, old @sent, id, content, requests)
+  proof making_is_safe(old @nodes, @nodes, old @made, @made, old @sent, id, content, time, requests)
   requests
 }
 

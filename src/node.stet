@@ -1,5 +1,5 @@
-// The rules that each office follows. A node has no clock and no network: it's given an edit, a
-// message or a tick, and returns the messages to send.
+// The rules that each office follows. A node has no clock and no network: it's given an edit
+// and its time, a message or a tick, and returns the messages to send.
 part proofs/node, proofs/replay
 
 import ./agreement { Agreement, Outcome, Proposal, Sent }
@@ -27,7 +27,7 @@ pub type Message =
 pub data Envelope { from: Office, to: Office, message: Message }
 
 // One of this office's own edits, while it gathers its dependencies.
-pub data Draft { content: Edit, gathering: Gathering = Gathering() }
+pub data Draft { content: Edit, time: Size, gathering: Gathering = Gathering() }
 
 // A crash loses the drafts and the ballots under way. The rest is taken to be on disk before any
 // message leaves.
@@ -49,11 +49,12 @@ pub type Node {
   pub readonly start: ProofOnly<Catalog>,
   pub readonly log: ProofOnly<List<Outcome>> = proof_only([]),
 }
-  // The graph that an office runs has just the dependencies that were agreed.
-  claim every id, needs in @schedule.committed {
+  // The graph that an office runs has just the times and dependencies that were agreed.
+  claim every id, vertex in @schedule.committed {
     @agreements.get(id) is some(state)
       and state.outcome is some(agreed)
-      and agreed.dependencies() == needs
+      and agreed.time() == vertex.time
+      and agreed.dependencies() == vertex.dependencies
   }
 
   // Each edit that's settled here is in the graph, and so runs as soon as it can.
@@ -96,13 +97,13 @@ pub fn Node.outcome(self, id: EditId) -> Outcome? { (try @agreements.get(id)).ou
 pub fn Node.next_id(self) -> EditId { EditId { number: @known[Int(@me)] + 1, author: @me } }
 
 // Makes an edit, whose id is the one that `next_id` gave.
-pub fn Node.make(edit self, content: Edit) -> List<Envelope> {
+pub fn Node.make(edit self, content: Edit, time: Size) -> List<Envelope> {
   claim @keeps_agreements(old self) and @may_send(result)
-  claim @has_drafted(old self, (old self).next_id(), content) and @only_asks(result)
+  claim @has_drafted(old self, (old self).next_id(), content, time) and @only_asks(result)
 
   id = @next_id()
   @hear_of(id)
-  var draft = Draft { content }
+  var draft = Draft { content, time }
   draft.gathering.add(@me, @witness.record(id, content))
   @drafted = proof_only(@drafted.with_entry(id, draft))
   @drafts[id] = draft
@@ -226,7 +227,8 @@ fn Node.add_conflicts(edit self, from: Office, id: EditId, conflicts: [EditId]) 
   draft.gathering.add(from, conflicts)
   @drafted = proof_only(@drafted.with_entry(id, draft))
   found = draft.gathering.dependencies() else return []
-  send = @agreements[id].open(Proposal { content: draft.content, dependencies: found })
+  proposal = Proposal { content: draft.content, time: draft.time, dependencies: found }
+  send = @agreements[id].open(proposal)
   _ = @drafts.swap_remove(id)
   @note_news(id)
   @address(id, send, @me)
@@ -259,7 +261,7 @@ fn Node.advance(
   _ = @drafts.swap_remove(id)
   _ = @unsettled.swap_remove(id)
   needed = outcome.dependencies()
-  ready = @schedule.commit(id, needed)
+  ready = @schedule.commit(id, outcome.time(), needed)
   for at, next in ready {
     invariant is_log_of(@log, (old @schedule).ran.keys() + ready[..at], @agreements)
     invariant is_replay(@catalog, @start, @log)

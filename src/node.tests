@@ -6,8 +6,8 @@ type Studio {
   mail: List<Envelope> = [],
 }
 
-fn Studio.make(edit self, office: Office, content: Edit) {
-  @mail.append(@nodes[Int(office)].make(content))
+fn Studio.make(edit self, office: Office, content: Edit, time: Size = 0) {
+  @mail.append(@nodes[Int(office)].make(content, time))
 }
 
 fn Studio.deliver(edit self, envelope: Envelope) {
@@ -27,7 +27,8 @@ test "edits to different strings depend on nothing, and need only one other offi
   studio.make(:nairobi, append("help"))
   studio.deliver_where(envelope => envelope.to != :tokyo)
   for node in studio.nodes[..2] {
-    expect node.schedule.committed == Map.of_pairs([(lisbon(1), List<EditId>()), (nairobi(1), [])])
+    free = schedule.Vertex { time: 0, dependencies: [] }
+    expect node.schedule.committed == Map.of_pairs([(lisbon(1), free), (nairobi(1), free)])
     expect node.catalog.texts.get("title") == "!" and node.catalog.texts.get("help") == "!"
   }
 }
@@ -41,7 +42,7 @@ test "a rename depends on the edits to each string that it names" {
   studio.make(:tokyo, rename_in(["title", "help"]))
   studio.deliver_all()
   for node in studio.nodes {
-    expect node.schedule.committed[tokyo(1)] == [lisbon(1), nairobi(1)]
+    expect node.schedule.committed[tokyo(1)].dependencies == [lisbon(1), nairobi(1)]
     expect node.catalog.texts.values().sorted() == ["a basket", "basket", "cart"]
   }
 }
@@ -58,6 +59,16 @@ test "three edits to one string at once form a cycle, which runs in the fixed or
     expect node.schedule.groups() == [[lisbon(1), nairobi(1), tokyo(1)]]
     expect node.catalog.texts.get("title") == "LNT"
   }
+}
+
+test "an office that's only told the outcomes runs a cycle by time too" {
+  var studio = Studio {}
+  studio.make(:tokyo, append("title", "T"), time: 1)
+  studio.make(:lisbon, append("title", "L"), time: 2)
+  studio.deliver_where(
+    envelope => envelope.to != :nairobi or envelope.message is :agree(_, :commit(_))
+  )
+  for node in studio.nodes { expect node.schedule.groups() == [[tokyo(1), lisbon(1)]] }
 }
 
 // Lets time pass at these offices. Whatever is sent to another one is lost.
@@ -112,6 +123,19 @@ test "an edit that only its crashed author knew was committed is settled as itse
   studio.nodes[0].crash()
   studio.wait([:nairobi, :tokyo])
   for node in studio.nodes { expect node.catalog.texts.get("title") == "L" }
+}
+
+test "an edit that's taken over keeps the time that its author gave it" {
+  var studio = Studio {}
+  studio.make(:lisbon, append("title"), time: 7)
+  studio.deliver_where(
+    envelope => envelope.to != :tokyo and envelope.message is not :agree(_, :accepted(_))
+  )
+
+  studio.mail.clear()
+  studio.nodes[0].crash()
+  studio.wait([:nairobi, :tokyo])
+  for node in studio.nodes[1..] { expect node.schedule.committed[lisbon(1)].time == 7 }
 }
 
 test "an office on its own settles nothing" {

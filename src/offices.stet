@@ -14,7 +14,7 @@ pub fn is_majority(offices: [Office]) -> Bool {
 // Each office numbers its own edits from 1.
 pub data EditId { number: Size, author: Office }
 
-// Orders ids by number, and then by office. The edits of a cycle run in this fixed order.
+// Orders ids by number, and then by office.
 pub fn EditId.rank(self) -> Int { @number * Office.all.size + Int(@author) }
 
 pub EditId is Shown {

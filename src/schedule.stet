@@ -1,12 +1,16 @@
 // Untangles the graph of committed edits into the order in which an office runs them.
 //
 // An edit waits until all that it depends on, directly or not, is committed. Edits that depend on
-// each other form a group, which runs after the groups that it depends on, in the order of its ids.
+// each other form a group, which runs after the groups that it depends on, in the order in which
+// its edits were made.
 part proofs/schedule
 
 import graph
 import ./cycles
 import ./offices { EditId }
+
+// A committed edit, with the time at which it was made.
+pub data Vertex { time: Size, dependencies: List<EditId> }
 
 type Waiters = Map<EditId, List<EditId>>
 
@@ -14,8 +18,7 @@ type Waiters = Map<EditId, List<EditId>>
 pub type Causes = Map<EditId, EditId>
 
 pub type Schedule {
-  // The dependencies of each committed edit.
-  pub readonly committed: Map<EditId, List<EditId>> = Map(),
+  pub readonly committed: Map<EditId, Vertex> = Map(),
   // The edits that have run, in order, each with the number of its group.
   pub readonly ran: Map<EditId, Size> = Map(),
   // For an edit that isn't committed, the edits that were last found to be waiting for it.
@@ -24,12 +27,12 @@ pub type Schedule {
   // Whatever has run is committed, and so is all that it depends on, in its group or an earlier
   // one.
   claim every id, group in @ran {
-    @committed.get(id) is some(needs)
-      and every need in needs { @ran.get(need) is some(earlier) and earlier <= group }
+    @committed.get(id) is some(vertex)
+      and every need in vertex.dependencies { @ran.get(need) is some(earlier) and earlier <= group }
   }
 
   claim groups_are_cycles(@committed, @ran)
-  claim is_in_order(@ran.entry_list())
+  claim is_in_order(@committed, @ran.entry_list())
 
 // Each committed edit has run, or else is filed under an uncommitted one that it depends on. This
 // isn't a claim on the type, since it's false while `commit` is calling its helpers.
@@ -47,7 +50,7 @@ pub fn Schedule.new() -> Schedule {
 }
 
 // Adds a committed edit, and returns the edits that can now run, in order.
-pub fn Schedule.commit(edit self, id: EditId, dependencies: [EditId]) -> List<EditId> {
+pub fn Schedule.commit(edit self, id: EditId, time: Size, dependencies: [EditId]) -> List<EditId> {
   require not @committed.has(id)
   proved require @is_prompt()
 
@@ -55,11 +58,14 @@ pub fn Schedule.commit(edit self, id: EditId, dependencies: [EditId]) -> List<Ed
 
   // What has run stays as it was, and each edit that's returned runs for the first time.
   claim @ran.keys() == (old @ran).keys() + result
+  claim @committed.get(id) is some(added)
+    and added.time == time
+    and added.dependencies == dependencies
   claim every other: EditId {
-    @committed.get(other) == if other == id { dependencies } else { (old @committed).get(other) }
+    other == id or @committed.get(other) == (old @committed).get(other)
   }
 
-  @committed[id] = dependencies
+  @committed[id] = Vertex { time, dependencies }
   var candidates = @waiters.swap_remove(id) else []
   candidates.push(id)
   prove waits_are_real(@committed, @waiters)
@@ -159,7 +165,7 @@ fn Schedule.missing_for(self, id: EditId, found: Causes) -> EditId? {
 
 // The dependencies of a committed edit that haven't run.
 fn Schedule.still_needed_by(self, id: EditId) -> List<EditId> {
-  @committed[id].filter(dependency => not @ran.has(dependency))
+  @committed[id].dependencies.filter(dependency => not @ran.has(dependency))
 }
 
 // The groups that have to run for `id` to have run, in order.
@@ -167,8 +173,11 @@ fn Schedule.groups_for(self, id: EditId) -> List<List<EditId>> {
   members = graph.reachable([id], member => @still_needed_by(member)).keys()
   edges = members.flat_map(member => @still_needed_by(member).map(needed => (member, needed)))
   graph.strongly_connected_components(members, edges)
-    .map(group => group.sorted_by(member => member.rank()))
+    .map(group => group.sorted_by(member => @turn(member)))
 }
+
+// The edits of a cycle run in this order: by time, and then by number and office.
+fn Schedule.turn(self, id: EditId) -> (Int, Int) { (@committed[id].time, id.rank()) }
 
 fn Schedule.run(edit self, group: [EditId]) {
   claim @ran.keys() == (old @ran).keys() + group
@@ -178,7 +187,7 @@ fn Schedule.run(edit self, group: [EditId]) {
   number = @ran.size
   for at, member in group {
     invariant @ran.keys() == (old @ran).keys() + group[..at]
-    invariant is_in_order(@ran.entry_list())
+    invariant is_in_order(@committed, @ran.entry_list())
     invariant every id: EditId {
       @ran.get(id) == if group[..at].has(id) { number } else { (old @ran).get(id) }
     }
@@ -191,7 +200,7 @@ fn Schedule.run(edit self, group: [EditId]) {
 fn Schedule.may_run(self, group: [EditId]) -> Bool {
   claim if result {
     (every j in 0..group.size {
-      every i in 0..j { group[i].rank() < group[j].rank() }
+      every i in 0..j { goes_first(@committed, group[i], group[j]) }
     })
       and (every member in group { @waits_only_for(member, group) })
       and is_cycle(@committed, group)
@@ -201,14 +210,14 @@ fn Schedule.may_run(self, group: [EditId]) -> Bool {
   var edges = List<cycles.Edge>()
   for at, member in group {
     invariant every j in 0..at {
-      every i in 0..j { group[i].rank() < group[j].rank() }
+      every i in 0..j { goes_first(@committed, group[i], group[j]) }
     }
 
     invariant every done in group[..at] { @waits_only_for(done, group) }
     invariant every edge in edges { depends_on(@committed, edge.0, edge.1) }
 
-    if at > 0 and group[at - 1].rank() >= member.rank() { return false }
     if @ran.has(member) or not @committed.has(member) { return false }
+    if at > 0 and @turn(group[at - 1]) >= @turn(member) { return false }
     needed = @still_needed_by(member)
     if not needed.all(need => members.has(need)) { return false }
     edges.append(needed.map(need => (member, need)))

@@ -2,42 +2,60 @@ import ./helpers { lisbon, nairobi, tokyo }
 
 test "an edit waits for what it depends on indirectly, and others don't wait with it" {
   var schedule = Schedule {}
-  expect schedule.commit(lisbon(1), [nairobi(1)]) == []
-  expect schedule.commit(nairobi(1), [tokyo(1)]) == []
+  expect schedule.commit(lisbon(1), 0, [nairobi(1)]) == []
+  expect schedule.commit(nairobi(1), 0, [tokyo(1)]) == []
   expect schedule.causes().get(lisbon(1)) == tokyo(1)
-  expect schedule.commit(lisbon(2), []) == [lisbon(2)]
-  expect schedule.commit(tokyo(1), []) == [tokyo(1), nairobi(1), lisbon(1)]
+  expect schedule.commit(lisbon(2), 0, []) == [lisbon(2)]
+  expect schedule.commit(tokyo(1), 0, []) == [tokyo(1), nairobi(1), lisbon(1)]
 }
 
-test "a cycle runs in the order of its ids, between what it needs and what needs it" {
+test "a cycle of one time runs by its ids, between what it needs and what needs it" {
   var schedule = Schedule {}
-  expect schedule.commit(lisbon(1), [lisbon(2)]) == []
-  expect schedule.commit(lisbon(2), [tokyo(1)]) == []
-  expect schedule.commit(tokyo(1), [nairobi(1)]) == []
-  expect schedule.commit(nairobi(1), [lisbon(2), tokyo(9)]) == []
-  _ = schedule.commit(tokyo(9), [])
+  expect schedule.commit(lisbon(1), 0, [lisbon(2)]) == []
+  expect schedule.commit(lisbon(2), 0, [tokyo(1)]) == []
+  expect schedule.commit(tokyo(1), 0, [nairobi(1)]) == []
+  expect schedule.commit(nairobi(1), 0, [lisbon(2), tokyo(9)]) == []
+  _ = schedule.commit(tokyo(9), 0, [])
   expect schedule.groups() == [[tokyo(9)], [nairobi(1), tokyo(1), lisbon(2)], [lisbon(1)]]
+}
+
+test "time orders a cycle, and nothing outside it" {
+  var schedule = Schedule {}
+  _ = schedule.commit(lisbon(1), 0, [lisbon(2)])
+  _ = schedule.commit(lisbon(2), 1 << 56, [tokyo(1)])
+  _ = schedule.commit(tokyo(1), 20, [nairobi(5)])
+  _ = schedule.commit(nairobi(5), 10, [lisbon(2), tokyo(9)])
+  _ = schedule.commit(tokyo(9), 30, [])
+  expect schedule.groups() == [[tokyo(9)], [nairobi(5), tokyo(1), lisbon(2)], [lisbon(1)]]
 }
 
 test "a cycle of 100,000 edits is found, and runs as one group" {
   var schedule = Schedule {}
-  for number in 1..100_000 { _ = schedule.commit(lisbon(number), [lisbon(number + 1)]) }
+  for number in 1..100_000 { _ = schedule.commit(lisbon(number), 0, [lisbon(number + 1)]) }
   expect schedule.ran.is_empty()
-  ran = schedule.commit(lisbon(100_000), [lisbon(1)])
+  ran = schedule.commit(lisbon(100_000), 0, [lisbon(1)])
   expect ran == List.filled_by(100_000, at => lisbon(at + 1)) and schedule.groups().size == 1
 }
 
 test "the check refuses a group that's out of order, too small, too large, or has run" {
   var schedule = Schedule {}
-  schedule.committed[lisbon(1)] = [tokyo(1)]
-  schedule.committed[tokyo(1)] = [lisbon(1)]
-  schedule.committed[lisbon(2)] = [lisbon(1)]
+  schedule.committed[lisbon(1)] = Vertex { time: 0, dependencies: [tokyo(1)] }
+  schedule.committed[tokyo(1)] = Vertex { time: 0, dependencies: [lisbon(1)] }
+  schedule.committed[lisbon(2)] = Vertex { time: 0, dependencies: [lisbon(1)] }
   expect not schedule.may_run([tokyo(1), lisbon(1)])
   expect not schedule.may_run([lisbon(1)])
   expect not schedule.may_run([lisbon(1), tokyo(1), lisbon(2)])
   expect not schedule.may_run([nairobi(1)])
   schedule.run([lisbon(1), tokyo(1)])
   expect not schedule.may_run([lisbon(1), tokyo(1)])
+}
+
+test "the check refuses a group whose later edit comes first" {
+  var schedule = Schedule {}
+  schedule.committed[lisbon(1)] = Vertex { time: 2, dependencies: [tokyo(1)] }
+  schedule.committed[tokyo(1)] = Vertex { time: 1, dependencies: [lisbon(1)] }
+  expect not schedule.may_run([lisbon(1), tokyo(1)])
+  expect schedule.may_run([tokyo(1), lisbon(1)])
 }
 
 const edit_count = 6
@@ -62,6 +80,7 @@ fn reach_table(edges: [(Number, Number)]) -> List<List<Bool>> {
 test "any graph, committed in any order, runs as a plain model says" (
   edges: List<(Number, Number)>,
   arrivals: List<Number>,
+  times: [Number; edit_count],
 ) {
   numbers = List.filled_by(edit_count, number => number)
   reaches = reach_table(edges)
@@ -69,7 +88,7 @@ test "any graph, committed in any order, runs as a plain model says" (
   for arrival in arrivals.map(number => Int(number)) + numbers {
     if not committed.add(arrival) { continue }
     dependencies = edges.filter(edge => edge.0 == arrival).map(edge => lisbon(edge.1))
-    order.extend(schedule.commit(lisbon(arrival), dependencies))
+    order.extend(schedule.commit(lisbon(arrival), times[arrival], dependencies))
 
     // An edit runs once, as soon as all that it reaches is committed, and no sooner.
     for a in numbers {
@@ -87,7 +106,8 @@ test "any graph, committed in any order, runs as a plain model says" (
 
   for first, a in order.map(id => id.number) {
     for b in order[first + 1..].map(id => id.number) {
-      expect not reaches[a][b] or (reaches[b][a] and a < b)
+      is_earlier = times[a] < times[b] or (times[a] == times[b] and a < b)
+      expect not reaches[a][b] or (reaches[b][a] and is_earlier)
     }
   }
 }

@@ -125,7 +125,7 @@ fn Simulation.act(edit self, event: Event) {
   if event.action is not :make(_, _) { @paused.clear() }
   match event.action {
     :make(office, _) if @down.has(office) => @refused.push(event)
-    :make(office, content) => @send(@cluster.make(office, content))
+    :make(office, content) => @send(@cluster.make(office, content, event.time))
     :crash(office) => {
       @down.add(office)
       @cluster.crash(office)

@@ -1,3 +1,4 @@
+import random
 import ./agreement { Proposal }
 import ./audit
 import ./blanks { Onlooker }
@@ -125,7 +126,7 @@ test "the audit finds the one office that ran two appends in the opposite order"
   var done = play([])
   for to in Office.all {
     for id in if to == odd { [tokyo(1), lisbon(1)] } else { [lisbon(1), tokyo(1)] } {
-      proposal = Proposal { content: append("title", "{id}"), dependencies: [] }
+      proposal = Proposal { content: append("title", "{id}"), time: 0, dependencies: [] }
       message = node.Message.agree(id, :commit(:itself(Frozen.of(proposal))))
       _ = done.cluster.deliver(Envelope { from: id.author, to, message })
     }
@@ -201,15 +202,53 @@ fn expect_nothing_ran_early(node: Node) {
   }
 }
 
-// Plays a story, and checks at each step that nothing runs early or is blanked without cause.
+// For each edit, those that its office had made, or that any had committed, when it was made.
+type Forerunners = Map<offices.EditId, List<offices.EditId>>
+
+fn note_forerunners(edit forerunners: Forerunners, now: Simulation) {
+  if forerunners.size == now.cluster.made.size { return }
+  id = now.cluster.made.key_at(forerunners.size)
+  forerunners[id] = forerunners.keys().filter(
+    other => other.author == id.author
+      or now.cluster.nodes.any(node => node.outcome(other) is not none)
+  )
+}
+
+fn expect_forerunners_ran_first(forerunners: Forerunners, done: Simulation) {
+  for node in done.cluster.nodes {
+    order = real_edits(node)
+    for at, id in order {
+      for other in forerunners[id] {
+        if node.outcome(other) != :blank
+            and conflict(done.cluster.made[id], done.cluster.made[other]) {
+          expect order[..at].has(other)
+        }
+      }
+    }
+  }
+}
+
+// Each edit is settled with the time that the story gave it, and each cycle runs by those.
+fn expect_cycles_ran_by_time(times: Map<offices.EditId, Int>, node: Node) {
+  for id in real_edits(node) { expect node.outcome(id)?.time() == times[id] }
+  for group in node.schedule.groups() {
+    expect group.map(id => (times[id], id.number, Int(id.author))).is_sorted()
+  }
+}
+
+// Plays a story, and checks that nothing runs early or out of turn, or is blanked without cause.
 fn watched(story: Story, seed: Int, loss: Loss, duplicates: network.Percent) -> Simulation {
-  var onlooker = Onlooker()
+  var onlooker = Onlooker(), forerunners = Forerunners(), times = Map<offices.EditId, Int>()
   done = run(story, Conditions { seed, loss, duplicates, max_delay: 100 }, (now, step) => {
     if step is :delivered(envelope) { expect_nothing_ran_early(now.node(envelope.to)) }
     onlooker.see(now, step)
+    note_forerunners(edit forerunners, now)
+    for id, _ in now.cluster.made { _ = times.get_or_insert(id, now.now) }
   })
 
   onlooker.expect_blanks_had_cause(done)
+  expect_forerunners_ran_first(forerunners, done)
+  for node in done.cluster.nodes { expect_cycles_ran_by_time(times, node) }
   done
 }
 
@@ -230,7 +269,7 @@ fn expect_rules_at_the_end(done: Simulation) {
     for b in order[at + 1..] {
       if not conflict(done.cluster.made[a], done.cluster.made[b]) { continue }
       graph = done.node(:lisbon).schedule.committed
-      expect graph[a].has(b) or graph[b].has(a)
+      expect graph[a].dependencies.has(b) or graph[b].dependencies.has(a)
       for node in done.cluster.nodes {
         expect real_edits(node).filter(id => id == a or id == b) == [a, b]
       }
@@ -251,6 +290,18 @@ test "the rules hold in any story, on any network" (
   duplicates: network.Percent,
 ) {
   expect_rules_at_the_end(watched(mended(story_of(moves)), seed, loss, duplicates))
+}
+
+// Long cycles need a crowd of edits, and the offices' numbers drift apart as they make them.
+test "in a crowd of edits to one string, none overtakes one that came before it" {
+  var rng = random.new(each(1..=3))
+  events = List.filled_by(150, _ => Event {
+    time: rng.between(0, 1500),
+    action: :make(Office.all[rng.below(3)], append("title")),
+  })
+
+  done = watched(Story { events }, seed: 1, loss: each(0, 20), duplicates: 0)
+  expect done.node(:lisbon).schedule.groups().any(group => group.size > 20)
 }
 
 // Rule 6 asks nothing of an office that's down or alone. The others have to finish without it.

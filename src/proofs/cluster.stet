@@ -133,8 +133,8 @@ pub proof fn conflicts_run_in_one_order(
     no_conflict_is_missed(cluster, a, first, one.value, a, second, other.value)
   }
 
-  prove every id, needs in ours.schedule.committed {
-    not theirs.schedule.committed.has(id) or theirs.schedule.committed.get(id) == needs
+  prove every id, vertex in ours.schedule.committed {
+    not theirs.schedule.committed.has(id) or theirs.schedule.committed.get(id) == vertex
   } by {
     offices_agree(cluster, a, b, id)
   }
@@ -345,11 +345,12 @@ proof fn making_is_safe(
   sent: [Envelope],
   id: EditId,
   content: Edit,
+  time: Size,
   more: [Envelope],
 ) {
   require findings_are_sound(was, was_made, sent) and only_one_changed(was, now, id.author)
   require now[Int(id.author)].me == id.author and now[Int(id.author)].only_asks(more)
-  require now[Int(id.author)].has_drafted(was[Int(id.author)], id, content)
+  require now[Int(id.author)].has_drafted(was[Int(id.author)], id, content, time)
   require every other: EditId {
     made.get(other) == if other == id { content } else { was_made.get(other) }
   }

@@ -56,6 +56,7 @@ proof fn moves_join(first: Node, second: Node, third: Node, sent: [Envelope]) {
 pub spec fn Node.has_gathered(self, id: EditId, proposal: Proposal) -> Bool {
   @drafted.get(id) is some(draft)
     and draft.content == proposal.content
+    and draft.time == proposal.time
     and draft.gathering.gives(proposal.dependencies)
 }
 
@@ -64,11 +65,12 @@ pub spec fn Node.keeps_findings(self, before: Node) -> Bool {
 }
 
 // It has begun a draft under a new id, with the answer of its own witness.
-pub spec fn Node.has_drafted(self, before: Node, id: EditId, content: Edit) -> Bool {
+pub spec fn Node.has_drafted(self, before: Node, id: EditId, content: Edit, time: Size) -> Bool {
   not before.drafted.has(id)
     and @keeps_other_drafts(before, id)
     and @drafted.get(id) is some(draft)
     and draft.content == content
+    and draft.time == time
     and (every office in draft.gathering.answered { office == @me })
     and @witness.has_answered(before.witness, id, content, draft.gathering.conflicts.keys())
 }
@@ -81,6 +83,7 @@ pub spec fn Node.has_added(self, before: Node, from: Office, id: EditId, found: 
       and before.drafted.get(id) is some(was)
       and @drafted.get(id) is some(now)
       and now.content == was.content
+      and now.time == was.time
       and now.gathering.has_added(was.gathering, from, found))
 }
 

@@ -1,7 +1,7 @@
 // Proves what follows from the claims on a Schedule, in whatever order its edits were committed.
 part of schedule
 
-type Graph = Map<EditId, List<EditId>>
+type Graph = Map<EditId, Vertex>
 
 // Nothing runs until all that it depends on, along a path of any length, is committed.
 pub proof fn waits_for_every_dependency(schedule: Schedule, path: [EditId]) {
@@ -19,7 +19,8 @@ pub proof fn runs_once_ready(schedule: Schedule, ready: SpecSet<EditId>, id: Edi
   require schedule.is_prompt() and ready.has(id)
   require every member: EditId {
     if ready.has(member) {
-      schedule.committed.get(member) is some(needs) and every need in needs { ready.has(need) }
+      schedule.committed.get(member) is some(vertex)
+        and every need in vertex.dependencies { ready.has(need) }
     }
   }
 
@@ -34,8 +35,8 @@ pub proof fn offices_run_in_one_order(
   first: EditId,
   second: EditId,
 ) {
-  require every id, needs in ours.committed {
-    not theirs.committed.has(id) or theirs.committed.get(id) == needs
+  require every id, vertex in ours.committed {
+    not theirs.committed.has(id) or theirs.committed.get(id) == vertex
   }
 
   require depends_on(ours.committed, first, second) or depends_on(ours.committed, second, first)
@@ -43,7 +44,7 @@ pub proof fn offices_run_in_one_order(
 
   claim theirs.ran_before(first, second)
 
-  order_is_by_group_and_rank(ours, first, second)
+  order_is_by_group_and_time(ours, first, second)
   groups_match(ours, theirs, second, first)
   groups_match(theirs, ours, first, second)
 }
@@ -53,14 +54,14 @@ pub spec fn Schedule.ran_before(self, first: EditId, second: EditId) -> Bool {
 }
 
 spec fn depends_on(graph: Graph, id: EditId, other: EditId) -> Bool {
-  graph.get(id) is some(needs) and needs.has(other)
+  graph.get(id) is some(vertex) and vertex.dependencies.has(other)
 }
 
 // The edit is committed and hasn't run, and all that it depends on has run or is in the group.
 spec fn Schedule.waits_only_for(self, id: EditId, group: [EditId]) -> Bool {
   not @ran.has(id)
-    and @committed.get(id) is some(needs)
-    and every need in needs { @ran.has(need) or group.has(need) }
+    and @committed.get(id) is some(vertex)
+    and every need in vertex.dependencies { @ran.has(need) or group.has(need) }
 }
 
 // The set has all the known dependencies of each of its edits.
@@ -113,28 +114,35 @@ spec fn groups_are_cycles(graph: Graph, ran: Map<EditId, Size>) -> Bool {
   }
 }
 
-// The edits are in order of their groups' numbers, and then of their ranks. A group's number is the
+// In a cycle, `a` runs before `b`: it was made earlier, or at the same time and has the lower id.
+spec fn goes_first(graph: Graph, a: EditId, b: EditId) -> Bool {
+  graph.get(a) is some(first)
+    and graph.get(b) is some(second)
+    and (first.time < second.time or (first.time == second.time and a.rank() < b.rank()))
+}
+
+// The edits are in order of their groups' numbers, and then of their times. A group's number is the
 // position of its first edit, so a new group's is higher than any before it.
-spec fn is_in_order(ran: [MapEntry<EditId, Size>]) -> Bool {
+spec fn is_in_order(graph: Graph, ran: [MapEntry<EditId, Size>]) -> Bool {
   every j in 0..ran.size {
     ran[j].value <= j and every i in 0..j {
       ran[i].value < ran[j].value
-        or (ran[i].value == ran[j].value and ran[i].key.rank() < ran[j].key.rank())
+        or (ran[i].value == ran[j].value and goes_first(graph, ran[i].key, ran[j].key))
     }
   }
 }
 
-proof fn order_is_by_group_and_rank(schedule: Schedule, a: EditId, b: EditId) {
+proof fn order_is_by_group_and_time(schedule: Schedule, a: EditId, b: EditId) {
   claim schedule.ran_before(a, b)
     == (schedule.ran.get(a) is some(a_group)
       and schedule.ran.get(b) is some(b_group)
-      and (a_group < b_group or (a_group == b_group and a.rank() < b.rank())))
+      and (a_group < b_group or (a_group == b_group and goes_first(schedule.committed, a, b))))
 }
 
 // If we ran two edits in one group, they can't have run `a` without `b` in its group or earlier.
 proof fn groups_match(ours: Schedule, theirs: Schedule, a: EditId, b: EditId) {
-  require every id, needs in ours.committed {
-    not theirs.committed.has(id) or theirs.committed.get(id) == needs
+  require every id, vertex in ours.committed {
+    not theirs.committed.has(id) or theirs.committed.get(id) == vertex
   }
 
   claim if ours.ran.has(a)
