@@ -33,11 +33,12 @@ pub fn Cluster.new(catalog: Catalog) -> Cluster {
 }
 
 pub fn Cluster.make(edit self, office: Office, content: Edit, time: Size) -> List<Envelope> {
-  claim @sent == old @sent + result
+  claim @sent == old @sent + result and @follows(old self)
 
   // The edit gets an id of its own, and the earlier ones stay as they were made.
   spec new_id = (old @nodes)[Int(office)].next_id()
   claim not (old @made).has(new_id) and @made.get(new_id) == content
+  claim @time_of(new_id) == time
   claim every other: EditId {
     other == new_id or @made.get(other) == (old @made).get(other)
   }
@@ -54,7 +55,7 @@ pub fn Cluster.make(edit self, office: Office, content: Edit, time: Size) -> Lis
 pub fn Cluster.deliver(edit self, envelope: Envelope) -> List<Envelope> {
   proved require @sent.has(envelope)
 
-  claim @sent == old @sent + result
+  claim @sent == old @sent + result and @follows(old self)
 
   answers = @nodes[Int(envelope.to)].receive(envelope.from, envelope.message)
   @sent = proof_only(@sent + answers)
@@ -64,7 +65,7 @@ pub fn Cluster.deliver(edit self, envelope: Envelope) -> List<Envelope> {
 }
 
 pub fn Cluster.tick(edit self, office: Office) -> List<Envelope> {
-  claim @sent == old @sent + result
+  claim @sent == old @sent + result and @follows(old self)
 
   requests = @nodes[Int(office)].tick()
   @sent = proof_only(@sent + requests)
@@ -74,7 +75,7 @@ pub fn Cluster.tick(edit self, office: Office) -> List<Envelope> {
 }
 
 pub fn Cluster.crash(edit self, office: Office) {
-  claim @sent == old @sent
+  claim @sent == old @sent and @follows(old self)
 
   @nodes[Int(office)].crash()
   proof agreements_stay_sound(old @nodes, @nodes, @sent, office, none, [])

@@ -12,12 +12,12 @@ pub proof fn offices_agree(cluster: Cluster, a: Office, b: Office, id: EditId) {
   agreement.offices_agree(council(cluster.nodes, id), a, b)
 }
 
-// Rules 1 and 2. An edit that's settled as itself is what its author made, and it lists only other
-// edits that conflict with it.
+// Rules 1 and 2. An edit that's settled as itself is what its author made, with the time that it
+// was made at, and it lists only other edits that conflict with it.
 pub proof fn nothing_is_made_up(cluster: Cluster, office: Office, id: EditId, proposal: Proposal) {
   require cluster.has_settled(office, id, proposal)
 
-  claim cluster.made.get(id) == proposal.content
+  claim cluster.made.get(id) == proposal.content and cluster.time_of(id) == proposal.time
   claim every other in proposal.dependencies {
     other != id and cluster.made.get(other) is some(rival) and conflict(proposal.content, rival)
   }
@@ -198,6 +198,71 @@ proof fn ran_the_same(cluster: Cluster, a: Office, b: Office, key: Text) {
       conflicts_run_in_one_order(cluster, a, b, ours.ids[earlier], ours.ids[later])
     }
   }
+}
+
+// Rule 7. An edit that any office had committed before a conflicting one was made runs first, if
+// the clocks give it the earlier time.
+pub proof fn committed_edits_run_first(
+  earlier: Cluster,
+  cluster: Cluster,
+  committer: Office,
+  office: Office,
+  first: EditId,
+  first_proposal: Proposal,
+  second: EditId,
+  second_proposal: Proposal,
+) {
+  require earlier.has_settled(committer, first, first_proposal) and not earlier.made.has(second)
+  require cluster.follows(earlier) and cluster.has_settled(office, second, second_proposal)
+  require conflict(first_proposal.content, second_proposal.content)
+  require first_proposal.time < second_proposal.time
+  require cluster.nodes[Int(office)].schedule.ran.has(second)
+
+  claim cluster.nodes[Int(office)].schedule.ran_before(first, second)
+
+  // The first can't list an edit that didn't exist, so the second lists the first.
+  nothing_is_made_up(earlier, committer, first, first_proposal)
+  no_conflict_is_missed(cluster, committer, first, first_proposal, office, second, second_proposal)
+  offices_agree(cluster, committer, office, first)
+  earlier_dependencies_run_first(cluster.nodes[Int(office)], first, second)
+}
+
+proof fn earlier_dependencies_run_first(office: Node, first: EditId, second: EditId) {
+  require office.schedule.ran.has(second)
+  require office.agreement(second).outcome is some(later)
+    and later.dependencies().has(first)
+    and if office.agreement(first).outcome is some(earlier) {
+      earlier.time() < later.time()
+        or (earlier.time() == later.time() and first.rank() < second.rank())
+    }
+
+  claim office.schedule.ran_before(first, second)
+
+  prove office.schedule.committed.get(second) is some(vertex) and vertex.dependencies.has(first)
+
+  schedule.earlier_edits_run_first(office.schedule, first, second)
+}
+
+// Each method of a Cluster claims to follow the state before it, so it follows every earlier one.
+pub proof fn steps_join(first: Cluster, second: Cluster, third: Cluster) {
+  require second.follows(first) and third.follows(second)
+
+  claim third.follows(first)
+}
+
+// Each edit that had been made keeps its time, and each that had been settled stays so.
+pub spec fn Cluster.follows(self, before: Cluster) -> Bool {
+  every id: EditId {
+    (before.time_of(id) is none or @time_of(id) == before.time_of(id)) and every office: Office {
+      was = before.nodes[Int(office)].agreement(id).outcome
+      was is none or @nodes[Int(office)].agreement(id).outcome == was
+    }
+  }
+}
+
+// When the edit's author made it.
+pub spec fn Cluster.time_of(self, id: EditId) -> Size? {
+  @nodes[Int(id.author)].drafted.get(id)?.time
 }
 
 // The office has settled the edit as itself, with this content and these dependencies.

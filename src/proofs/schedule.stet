@@ -1,7 +1,7 @@
 // Proves what follows from the claims on a Schedule, in whatever order its edits were committed.
 part of schedule
 
-type Graph = Map<EditId, Vertex>
+pub type Graph = Map<EditId, Vertex>
 
 // Nothing runs until all that it depends on, along a path of any length, is committed.
 pub proof fn waits_for_every_dependency(schedule: Schedule, path: [EditId]) {
@@ -49,6 +49,22 @@ pub proof fn offices_run_in_one_order(
   groups_match(theirs, ours, first, second)
 }
 
+// An edit runs after each earlier one that it depends on, directly or not, even in a cycle. So a
+// cycle, whose edits all depend on each other, runs by time.
+pub proof fn earlier_edits_run_first(schedule: Schedule, first: EditId, second: EditId) {
+  require reaches(schedule.committed, second, first) and schedule.ran.has(second)
+  require goes_first(schedule.committed, first, second)
+
+  claim schedule.ran_before(first, second)
+
+  order_is_by_group_and_time(schedule, first, second)
+  if schedule.ran.get(second) is some(last) {
+    up_to_second = SpecSet.of(schedule.ran.keys())
+      .filter(id => schedule.ran.get(id) is some(group) and group <= last)
+    prove is_closed(schedule.committed, up_to_second) and up_to_second.has(second)
+  }
+}
+
 pub spec fn Schedule.ran_before(self, first: EditId, second: EditId) -> Bool {
   @ran.keys().find(first) is some(i) and @ran.keys().find(second) is some(j) and i < j
 }
@@ -74,7 +90,7 @@ spec fn is_closed(graph: Graph, set: SpecSet<EditId>) -> Bool {
 }
 
 // There's a path from `id` to `other`, so no closed set has the first without the second.
-spec fn reaches(graph: Graph, id: EditId, other: EditId) -> Bool {
+pub spec fn reaches(graph: Graph, id: EditId, other: EditId) -> Bool {
   every set: SpecSet<EditId> {
     if is_closed(graph, set) and set.has(id) { set.has(other) }
   }
@@ -115,7 +131,7 @@ spec fn groups_are_cycles(graph: Graph, ran: Map<EditId, Size>) -> Bool {
 }
 
 // In a cycle, `a` runs before `b`: it was made earlier, or at the same time and has the lower id.
-spec fn goes_first(graph: Graph, a: EditId, b: EditId) -> Bool {
+pub spec fn goes_first(graph: Graph, a: EditId, b: EditId) -> Bool {
   graph.get(a) is some(first)
     and graph.get(b) is some(second)
     and (first.time < second.time or (first.time == second.time and a.rank() < b.rank()))
