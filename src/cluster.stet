@@ -22,6 +22,7 @@ pub type Cluster {
 
   claim agreements_are_sound(@nodes, @sent)
   claim findings_are_sound(@nodes, @made, @sent)
+  claim every office: Office { lists_its_own_edits(@nodes[Int(office)]) }
 
 pub fn Cluster.new(catalog: Catalog) -> Cluster {
   claim identical(result.nodes[0].start, catalog)
@@ -49,6 +50,7 @@ pub fn Cluster.make(edit self, office: Office, content: Edit, time: Size) -> Lis
   @sent = proof_only(@sent + requests)
   proof agreements_stay_sound(old @nodes, @nodes, old @sent, office, none, requests)
   proof making_is_safe(old @nodes, @nodes, old @made, @made, old @sent, id, content, time, requests)
+  proof own_edits_are_listed(old @nodes, @nodes, old @made, @made, old @sent, id, content, time)
   requests
 }
 

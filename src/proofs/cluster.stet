@@ -227,6 +227,33 @@ pub proof fn committed_edits_run_first(
   earlier_dependencies_run_first(cluster.nodes[Int(office)], first, second)
 }
 
+// And of two conflicting edits by one office, the first runs first, if its clock didn't go back.
+pub proof fn own_edits_run_in_order(
+  cluster: Cluster,
+  committer: Office,
+  office: Office,
+  first: EditId,
+  first_proposal: Proposal,
+  second: EditId,
+  second_proposal: Proposal,
+) {
+  require first.author == second.author and first.number < second.number
+  require cluster.has_settled(committer, first, first_proposal)
+  require cluster.has_settled(office, second, second_proposal)
+  require conflict(first_proposal.content, second_proposal.content)
+  require first_proposal.time <= second_proposal.time
+  require cluster.nodes[Int(office)].schedule.ran.has(second)
+
+  claim cluster.nodes[Int(office)].schedule.ran_before(first, second)
+
+  settled_as_gathered(cluster, committer, first, first_proposal)
+  settled_as_gathered(cluster, office, second, second_proposal)
+  prove lists_its_own_edits(cluster.nodes[Int(first.author)])
+  prove second_proposal.dependencies.has(first)
+  offices_agree(cluster, committer, office, first)
+  earlier_dependencies_run_first(cluster.nodes[Int(office)], first, second)
+}
+
 proof fn earlier_dependencies_run_first(office: Node, first: EditId, second: EditId) {
   require office.schedule.ran.has(second)
   require office.agreement(second).outcome is some(later)
@@ -431,6 +458,63 @@ proof fn making_is_safe(
   }
 
   prove every other: EditId { draft_is_sound(now, made, other) }
+}
+
+// An author is a witness to each of its edits, and so lists its own earlier ones that conflict.
+spec fn lists_its_own_edits(author: Node) -> Bool {
+  every id: EditId {
+    if author.drafted.get(id) is some(draft) {
+      draft.gathering.answered.has(author.me) and every other: EditId {
+        if other.number < id.number
+            and author.drafted.get(other) is some(earlier)
+            and conflict(earlier.content, draft.content) {
+          draft.gathering.conflicts.has(other)
+        }
+      }
+    }
+  }
+}
+
+proof fn own_edits_are_listed(
+  was: Nodes,
+  now: Nodes,
+  was_made: Made,
+  made: Made,
+  sent: [Envelope],
+  id: EditId,
+  content: Edit,
+  time: Size,
+) {
+  require findings_are_sound(was, was_made, sent) and lists_its_own_edits(was[Int(id.author)])
+  require was[Int(id.author)].me == id.author and now[Int(id.author)].me == id.author
+  require now[Int(id.author)].has_drafted(was[Int(id.author)], id, content, time)
+  require made.get(id) == content
+
+  claim lists_its_own_edits(now[Int(id.author)])
+
+  prove draft_is_sound(was, was_made, id)
+
+  if now[Int(id.author)].drafted.get(id) is some(draft) {
+    prove every other: EditId {
+      if was[Int(id.author)].drafted.get(other) is some(earlier)
+          and conflict(earlier.content, content) {
+        draft.gathering.conflicts.has(other)
+      }
+    } by {
+      if was[Int(id.author)].drafted.get(other) is some(seen) {
+        prove draft_is_sound(was, was_made, other)
+        dependencies.seen_edits_are_listed(
+          panel(was, was_made),
+          panel(now, made),
+          id.author,
+          other,
+          seen.gathering,
+          id,
+          draft.gathering.conflicts.keys(),
+        )
+      }
+    }
+  }
 }
 
 proof fn hearing_is_safe(

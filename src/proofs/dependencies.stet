@@ -143,6 +143,31 @@ pub proof fn answering_is_safe(
   prove covers(now.edits, now.witnesses[Int(office)], id, found)
 }
 
+// A witness that has answered about an edit lists it for each new one that conflicts with it.
+pub proof fn seen_edits_are_listed(
+  was: Panel,
+  now: Panel,
+  office: Office,
+  seen: EditId,
+  for_seen: Gathering,
+  id: EditId,
+  found: [EditId],
+) {
+  require was.is_sound() and was.backs(seen, for_seen) and for_seen.answered.has(office)
+  require was.edits.has(seen) and not was.edits.has(id) and now.edits.has(id)
+  require conflict(was.edits[seen], now.edits[id])
+  require now.witnesses[Int(office)].has_answered(
+    was.witnesses[Int(office)],
+    id,
+    now.edits[id],
+    found,
+  )
+
+  claim found.has(seen)
+
+  prove covers(was.edits, was.witnesses[Int(office)], seen, for_seen.conflicts.keys())
+}
+
 pub proof fn first_answer_is_backed(panel: Panel, id: EditId, gathering: Gathering, from: Office) {
   require panel.is_answer(from, id, gathering.conflicts.keys())
   require every office in gathering.answered { office == from }

@@ -64,14 +64,14 @@ pub spec fn Node.keeps_findings(self, before: Node) -> Bool {
   identical(@witness, before.witness) and identical(@drafted, before.drafted)
 }
 
-// It has begun a draft under a new id, with the answer of its own witness.
+// It has begun a draft under its highest id yet, with the answer of its own witness.
 pub spec fn Node.has_drafted(self, before: Node, id: EditId, content: Edit, time: Size) -> Bool {
-  not before.drafted.has(id)
+  (every other: EditId { not before.drafted.has(other) or other.number < id.number })
     and @keeps_other_drafts(before, id)
     and @drafted.get(id) is some(draft)
     and draft.content == content
     and draft.time == time
-    and (every office in draft.gathering.answered { office == @me })
+    and (every office: Office { draft.gathering.answered.has(office) == (office == @me) })
     and @witness.has_answered(before.witness, id, content, draft.gathering.conflicts.keys())
 }
 
