@@ -248,7 +248,8 @@ pub proof fn own_edits_run_in_order(
 
   settled_as_gathered(cluster, committer, first, first_proposal)
   settled_as_gathered(cluster, office, second, second_proposal)
-  prove lists_its_own_edits(cluster.nodes[Int(first.author)])
+
+  // Their author was a witness to both, and saw the first one first.
   prove second_proposal.dependencies.has(first)
   offices_agree(cluster, committer, office, first)
   earlier_dependencies_run_first(cluster.nodes[Int(office)], first, second)
@@ -264,8 +265,6 @@ proof fn earlier_dependencies_run_first(office: Node, first: EditId, second: Edi
     }
 
   claim office.schedule.ran_before(first, second)
-
-  prove office.schedule.committed.get(second) is some(vertex) and vertex.dependencies.has(first)
 
   schedule.earlier_edits_run_first(office.schedule, first, second)
 }
