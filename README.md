@@ -30,12 +30,18 @@ The first run above begins like this. L2 is Lisbon's second edit, and parenthese
       empty   "The basket is empty. Fill the cart!"
       title   "My basket (cart 1 of 2)"
 
+The edits of a cycle run by the time that the script gives each, earliest first. An edit's author
+sends that time along with its text, and the offices' clocks are taken to be right.
+
+A key, text or term with a character that can't be shown, such as a line break or a direction mark,
+prints as `$'Line one\nLine two\u200f'`.
+
 It exits with 2 for a wrong script or option, and with 1 if offices disagree, or if two that are up
 and linked didn't settle every edit, which can happen at about 95% loss and above. It exits with 101
 if it can't write its output.
 
 A script has starting strings, and events that each begin with a time in milliseconds and an office.
-Quotes and `#` comments work as in a shell.
+Quotes, `$'…'` and `#` comments work as in a shell.
 
     string title 'Your cart'
     0    lisbon   set title 'My cart'
@@ -57,7 +63,7 @@ one is repeated each round trip, so that cost grows with the square too.
 delayed, lost or repeated. The theorems are at the top of src/proofs/cluster.stet, and the numbers
 are those of the rules in NOTES.md.
 - Two offices never settle an edit differently. It's settled as a blank, or as the edit that its
-  author made, with just the list that the author gathered from a majority (1).
+  author made, with its time, and just the list that the author gathered from a majority (1).
 - Of two conflicting edits that are settled as themselves, one lists the other. No edit lists one
   that it doesn't conflict with (2).
 - No office runs an edit twice, or before all that it depends on, directly or not, is settled there.
@@ -66,6 +72,11 @@ are those of the rules in NOTES.md.
   run the second ran the first before it (4).
 - An office's text is the starting text, with its edits applied in the order that it ran them. Edits
   that don't conflict may swap places, and offices that have run the same edits have one text (5).
+- The edits of a cycle run by time, and those with the same time by number and then office.
+- Of two conflicting edits, neither a blank, the first runs first at every office if any office had
+  committed it before the second was made, and it has an earlier time. So it does if one office made
+  both, and the second doesn't have an earlier time (7). That the simulation gives edits such times
+  is only tested.
 - What an office has seen, promised, voted for and run survives its crash.
 - An edit becomes a blank only if a majority joined a takeover without having voted for its author's
   own proposal.
@@ -75,7 +86,8 @@ are those of the rules in NOTES.md.
 
 **Checked on every call.** The search for cycles isn't proved. Each group of edits that it finds is
 checked before it runs, and so is that the groups include the edit that was ready. The program
-panics if either check fails. The proofs of rules 3, 4 and 5 rest on those checks.
+panics if either check fails. The proofs of rules 3, 4, 5 and 7, and of a cycle's order, rest on
+those checks.
 
 **Where the proofs stop.** They're for exactly three offices, and say nothing of a run that panics.
 A crash is a call that drops the drafts and ballots under way, as there's no disk. Offices that
@@ -88,12 +100,16 @@ never settled anything would satisfy them all.
   silence that NOTES.md gives. With no loss, an edit stays itself if its author is in touch with
   one other office for the two round trips after making it. In one run of 600 edits that don't
   conflict, 20% loss blanks none, and 50% loss blanks at most 12.
-- That the search for cycles passes its checks, and which fixed order a cycle runs in.
+- That the search for cycles passes its checks, and that each edit gets its time from the script.
+- That two different texts never print alike, and no control character or direction mark is printed
+  raw (8). Every character is tried. A key in an office's strings has no quotes, so two keys can
+  look alike there, which NOTES.md asks about.
 - That the simulation plays the story's events as written, the network's delays and losses, the
   script's format and the report.
 - That a long outage, or a long chain of waiting edits, doesn't stall the command.
 
-After each run, the command also compares the offices' outcomes, orders and texts.
+After each run, the command also compares the offices' outcomes, orders and texts. No script can
+make them differ, so a test does that by hand, to each office in turn.
 
 ## Where things are
 
@@ -108,4 +124,5 @@ After each run, the command also compares the offices' outcomes, orders and text
 | network.stet, simulation.stet | The simulated network, and the loop that drives the cluster |
 | script.stet, invention.stet | Reading and inventing stories |
 | report.stet, trace.stet, audit.stet | What the command prints and checks |
+| quoting.stet | How a key, text or term is printed |
 | proofs/ | The theorems above, and each part's share of their proof |
