@@ -1,11 +1,5 @@
 # Notes
 
-## Open question
-- **Should an office's strings quote a key that could pass for another?** A key with nothing to
-  escape prints bare there, as the ticket asks, and rule 8 is taken to be about texts. So a key
-  that's literally `$'a\tb'` prints like the key with a tab in it, and a key's trailing spaces look
-  like padding. The graph and the trace quote both.
-
 ## Rules that must always hold
 1. An edit is settled the same way at every office: as itself, with one list of dependencies, or as
    a blank.
@@ -21,13 +15,20 @@
    was made, or the same office made it first, it runs first at every office.
 8. Two different texts never print alike, byte for byte, and no control character or direction mark
    from a script is printed raw.
+9. No edit of the script takes effect twice.
+10. With `--outbox`, no edit leaves its outbox unless it's settled as itself, and an office that's
+    up and can reach a majority empties its outbox.
+11. With `--outbox`, no office runs an edit as itself until it has run, as itself, each conflicting
+    edit that the script gives the same author earlier.
+
+Rules 1 to 8 hold with or without `--outbox`, where each making of an edit counts as an edit.
 
 ## Other rules
 - Two edits conflict if they name the same string, so two renames may conflict too.
 - A rename replaces the exact text wherever it appears in the strings that it names, and not only
   whole words. So renaming "cart" also changes "cartoon".
-- The edits of a cycle run by the time that the script gives each, earliest first. Those with the
-  same time run by number, and then Lisbon, Nairobi, Tokyo.
+- The edits of a cycle run by the time at which each was made, earliest first. Without `--outbox`,
+  that's the script's time. Those with the same time run by number, and then Lisbon, Nairobi, Tokyo.
 - Time matters only inside a cycle. Otherwise an edit runs after what it depends on, even if it was
   made earlier. Lists of dependencies, and those under Waiting and Not settled, go by number and
   then office.
@@ -42,9 +43,10 @@
 - An edit that's taken over gets the latest vote of the majority that answers, or a blank if they
   have none. So one that a majority has voted for as its author proposed it stays itself.
 - A blank depends on nothing and changes nothing. It still shows in the order that an office ran.
-- An edit that becomes a blank isn't made again, even if it was only slow and its author never
-  crashed. The report shows what each blank was.
-- An edit at an office that's down is never made and gets no number. The report lists it.
+- Without `--outbox`, an edit that becomes a blank isn't made again, even if it was only slow and
+  its author never crashed. The report shows what each blank was.
+- Without `--outbox`, an edit at an office that's down is never made and gets no number. The report
+  lists it.
 - Crashing an office that's down, restarting one that's up, or repeating a cut or a mend, does
   nothing.
 - A script's events may be in any order. Those with the same time happen in the order written.
@@ -63,5 +65,27 @@
 - Inside `$'…'`, a newline, tab, carriage return, backslash and single quote are `\n`, `\t`, `\r`,
   `\\` and `\'`. Any other character that can't be shown is `\u` and four lowercase hex digits, or
   above U+FFFF, `\U` and eight. A script can read all of these back, except `\u0000`.
+- In an office's strings, a key with nothing to escape prints bare, even if it could pass for
+  another. The graph and the trace quote it.
 - Keys sort by what they hold, and columns are measured on what's printed.
 - An edit or a key that's wider than 80 columns is printed whole, and doesn't widen other lines.
+
+With `--outbox`:
+- Each edit of the script goes into its office's outbox, even if the office is down. The outbox
+  survives a crash, and is in script order: by time, and then as written.
+- An edit is made as soon as its office is up and no earlier edit in that outbox, made or not, names
+  one of its strings. Until then it's held, and has no number. Other offices' edits never hold it.
+- It leaves the outbox when its own office has it settled as itself, even if it can't run yet.
+- When its own office has it settled as a blank, it keeps its place and is made again at once,
+  however often that takes. A crash, a silence or what another office knows is no reason to.
+- Each making takes the office's next number, gathers its own dependencies, and has the time of that
+  moment. Edits that are freed together are made in script order.
+- The graph has a row for each making, and a blank's row names the making that replaced it. The
+  trace has a line for each, straight after the event or message that caused it.
+- `Still in the outbox` lists what's left in script order, across all offices, each as `held` or
+  with its latest making.
+- `Overwritten by an older edit` has a row for each string whose last `set` ran after edits that the
+  script gives a strictly later time. It goes by the longest order in which any office, even one
+  that's down, ran that string's edits, without blanks. It lists all those edits in the order run,
+  even a rename that changed nothing. Rows sort by key.
+- Those two sections come before the offices, are left out if empty, and don't change the exit code.
