@@ -7,7 +7,7 @@ import ./edits { Edit }
 import ./offices { EditId, Office, is_majority }
 
 // `time` is when the author made the edit, by its own clock.
-pub data Proposal { content: Edit, time: Size, dependencies: List<EditId> }
+pub data Proposal { content: Edit, time: Int, dependencies: List<EditId> }
 
 // What an edit is settled as. A blank changes nothing and depends on nothing.
 pub type Outcome = itself(Frozen<Proposal>) | blank
@@ -20,7 +20,7 @@ pub fn Outcome.dependencies(self) -> [EditId] {
 }
 
 // A blank has no time of its own. It's never in a cycle, so this one is never compared.
-pub fn Outcome.time(self) -> Size {
+pub fn Outcome.time(self) -> Int {
   match self {
     :itself(proposal) => proposal.time
     :blank => 0

@@ -33,7 +33,7 @@ pub fn Cluster.new(catalog: Catalog) -> Cluster {
   Cluster { nodes }
 }
 
-pub fn Cluster.make(edit self, office: Office, content: Edit, time: Size) -> List<Envelope> {
+pub fn Cluster.make(edit self, office: Office, content: Edit, time: Int) -> List<Envelope> {
   claim @sent == old @sent + result and @follows(old self)
 
   // The edit gets an id of its own, and the earlier ones stay as they were made.

@@ -27,7 +27,7 @@ pub type Message =
 pub data Envelope { from: Office, to: Office, message: Message }
 
 // One of this office's own edits, while it gathers its dependencies.
-pub data Draft { content: Edit, time: Size, gathering: Gathering = Gathering() }
+pub data Draft { content: Edit, time: Int, gathering: Gathering = Gathering() }
 
 // A crash loses the drafts and the ballots under way. The rest is taken to be on disk before any
 // message leaves.
@@ -97,7 +97,7 @@ pub fn Node.outcome(self, id: EditId) -> Outcome? { (try @agreements.get(id)).ou
 pub fn Node.next_id(self) -> EditId { EditId { number: @known[Int(@me)] + 1, author: @me } }
 
 // Makes an edit, whose id is the one that `next_id` gave.
-pub fn Node.make(edit self, content: Edit, time: Size) -> List<Envelope> {
+pub fn Node.make(edit self, content: Edit, time: Int) -> List<Envelope> {
   claim @keeps_agreements(old self) and @may_send(result)
   claim @has_drafted(old self, (old self).next_id(), content, time) and @only_asks(result)
 

@@ -10,7 +10,7 @@ import ./cycles
 import ./offices { EditId }
 
 // A committed edit, with the time at which it was made.
-pub data Vertex { time: Size, dependencies: List<EditId> }
+pub data Vertex { time: Int, dependencies: List<EditId> }
 
 type Waiters = Map<EditId, List<EditId>>
 
@@ -50,7 +50,7 @@ pub fn Schedule.new() -> Schedule {
 }
 
 // Adds a committed edit, and returns the edits that can now run, in order.
-pub fn Schedule.commit(edit self, id: EditId, time: Size, dependencies: [EditId]) -> List<EditId> {
+pub fn Schedule.commit(edit self, id: EditId, time: Int, dependencies: [EditId]) -> List<EditId> {
   require not @committed.has(id)
   proved require @is_prompt()
 

@@ -287,7 +287,7 @@ pub spec fn Cluster.follows(self, before: Cluster) -> Bool {
 }
 
 // When the edit's author made it.
-pub spec fn Cluster.time_of(self, id: EditId) -> Size? {
+pub spec fn Cluster.time_of(self, id: EditId) -> Int? {
   @nodes[Int(id.author)].drafted.get(id)?.time
 }
 
@@ -436,7 +436,7 @@ proof fn making_is_safe(
   sent: [Envelope],
   id: EditId,
   content: Edit,
-  time: Size,
+  time: Int,
   more: [Envelope],
 ) {
   require findings_are_sound(was, was_made, sent) and only_one_changed(was, now, id.author)
@@ -482,7 +482,7 @@ proof fn own_edits_are_listed(
   sent: [Envelope],
   id: EditId,
   content: Edit,
-  time: Size,
+  time: Int,
 ) {
   require findings_are_sound(was, was_made, sent) and lists_its_own_edits(was[Int(id.author)])
   require was[Int(id.author)].me == id.author and now[Int(id.author)].me == id.author

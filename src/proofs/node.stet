@@ -65,7 +65,7 @@ pub spec fn Node.keeps_findings(self, before: Node) -> Bool {
 }
 
 // It has begun a draft under its highest id yet, with the answer of its own witness.
-pub spec fn Node.has_drafted(self, before: Node, id: EditId, content: Edit, time: Size) -> Bool {
+pub spec fn Node.has_drafted(self, before: Node, id: EditId, content: Edit, time: Int) -> Bool {
   (every other: EditId { not before.drafted.has(other) or other.number < id.number })
     and @keeps_other_drafts(before, id)
     and @drafted.get(id) is some(draft)
