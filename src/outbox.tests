@@ -1,0 +1,89 @@
+import ./agreement { Proposal }
+import ./edits { conflict }
+import ./helpers { append, lisbon, rename_in, tokyo }
+
+fn itself() -> Outcome {
+  :itself(Frozen.of(Proposal { content: append("title"), time: 0, dependencies: [] }))
+}
+
+fn outbox_of(contents: [Edit]) -> Outbox {
+  var outbox = Outbox()
+  for place, content in contents { outbox.add(Typed { place, time: 0, content }) }
+  outbox
+}
+
+test "an edit is held by an earlier one that names its string, even if that's held too" {
+  var outbox = outbox_of([
+    append("title"),
+    rename_in(["help", "title"]),
+    append("help"),
+    append("title"),
+    append("menu"),
+  ])
+
+  expect outbox.due_in_order() == [0, 4]
+  outbox.note_making(0, tokyo(1))
+  outbox.note_outcome(tokyo(1), itself())
+  expect outbox.due_in_order() == [1, 4]
+  outbox.note_making(1, tokyo(2))
+  outbox.note_outcome(tokyo(2), itself())
+  expect outbox.due_in_order() == [2, 3, 4]
+}
+
+test "a blank keeps its place, and is due again just once" {
+  var outbox = outbox_of([append("title"), append("title")])
+  outbox.note_making(0, tokyo(1))
+  outbox.note_outcome(lisbon(1), :blank)
+  expect outbox.due_in_order() == []
+
+  outbox.note_outcome(tokyo(1), :blank)
+  expect outbox.due_in_order() == [0]
+  outbox.note_making(0, tokyo(2))
+  outbox.note_outcome(tokyo(1), :blank)
+  expect outbox.due_in_order() == [] and outbox.remade.get(tokyo(1)) == tokyo(2)
+}
+
+type Name = title | help | menu
+type Move = add(List<Name>) | make(u8) | settle(u8, as_blank: Bool)
+
+// The model is just the edits that are in the outbox, each with the making that it's waiting on.
+data Kept { place: Size, content: Edit, pending: EditId? = none }
+
+test "an edit is due when it isn't under way, and no earlier one in the outbox conflicts" (
+  moves: List<Move>,
+) {
+  var outbox = Outbox(), model = List<Kept>(), due = List<Size>(), makings: Size = 0
+  for move in moves {
+    match move {
+      :add(names) => {
+        content = rename_in(names.first_items(3).map(name => name.name))
+        model.push(Kept { place: outbox.entries.size, content })
+        outbox.add(Typed { place: outbox.entries.size, time: 0, content })
+      }
+      :make(choice) => if not due.is_empty() {
+        makings += 1
+        place = due[choice % due.size]
+        outbox.note_making(place, tokyo(makings))
+        for edit kept in model {
+          if kept.place == place { kept.pending = tokyo(makings) }
+        }
+      }
+      :settle(choice, as_blank) => {
+        id = tokyo(max(makings - choice % 4, 0))
+        outbox.note_outcome(id, if as_blank { :blank } else { itself() })
+        if model.find_where(kept => kept.pending == id) is some(at) {
+          if as_blank { model[at].pending = none } else { _ = model.remove(at) }
+        }
+      }
+    }
+
+    due.clear()
+    for at, kept in model {
+      is_held = model[..at].any(earlier => conflict(earlier.content, kept.content))
+      if kept.pending is none and not is_held { due.push(kept.place) }
+    }
+
+    expect outbox.due_in_order() == due
+    expect outbox.entries.count(entry => entry.stage is not :left(_)) == model.size
+  }
+}
