@@ -23,6 +23,7 @@ data Run {
   loss: Percent = 0,        // the percentage of messages that are lost
   duplicates: Percent = 0,  // the percentage that arrive twice
   max_delay: Delay = 50,    // the longest that a message takes, in milliseconds
+  outbox: Bool,             // keep each edit until it's settled as itself, and remake blanks
   trace: Bool,              // first print each event, and each message that arrives
 }
 
@@ -57,7 +58,7 @@ fn run(options: Run) -> u8 {
 
   done = simulation.run(story, conditions, (state, step) => {
     if options.trace and trace.line(state.now, step) is some(line) { Console.print(line) }
-  })
+  }, uses_outbox: options.outbox)
 
   print_lines(report.describe(done))
   faults = audit.faults(done)

@@ -1,7 +1,7 @@
 // Describes the end of a run: the graph, and what each office ran and now holds.
 import unicode
 import ./node { Node }
-import ./offices { EditId, spaced }
+import ./offices { EditId, Office, spaced }
 import ./quoting { as_key, as_text }
 import ./script
 import ./simulation { Simulation }
@@ -18,6 +18,8 @@ pub fn describe(done: Simulation) -> Text {
     sections.push(section("Never made, as the office was down", rows))
   }
 
+  kept = outbox_rows(done)
+  if not kept.is_empty() { sections.push(section("Still in the outbox", kept)) }
   for node in done.cluster.nodes { sections.push(office_section(node, done.down.has(node.me))) }
   sections.join("\n")
 }
@@ -57,12 +59,33 @@ fn graph_row(done: Simulation, id: EditId) -> List<Text> {
   outcome = done.cluster.nodes.filter_map(node => node.outcome(id)).first()
   fate = match outcome {
     none => "not settled"
+    some(:blank) if done.outbox(id.author).remade.get(id) is some(again) =>
+      "became a blank, made again as {again}"
     some(:blank) => "became a blank"
     some(:itself(proposal)) if proposal.dependencies.is_empty() => "depends on nothing"
     some(:itself(proposal)) => "depends on {spaced(proposal.dependencies)}"
   }
 
   ["{id}", script.write_edit(done.cluster.made[id]), fate]
+}
+
+// The edits that haven't left their outboxes, in script order.
+fn outbox_rows(done: Simulation) -> List<List<Text>> {
+  var rows = List<(Size, List<Text>)>()
+  for office in Office.all {
+    for entry in done.outbox(office).entries {
+      stage: Text = match entry.stage {
+        :held => "held"
+        :made(id) | :blanked(id) => "made as {id}"
+        :left(_) => continue
+      }
+
+      action = script.write_action(:make(office, entry.typed.content))
+      rows.push((entry.typed.place, ["{entry.typed.time}", action, stage]))
+    }
+  }
+
+  rows.sorted_by(row => row.0).map(row => row.1)
 }
 
 fn office_section(node: Node, is_down: Bool) -> Text {

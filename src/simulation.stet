@@ -3,7 +3,8 @@ import ./cluster { Cluster }
 import ./edits { Catalog, Edit }
 import ./network { Conditions, Network }
 import ./node { Envelope, Node, patience }
-import ./offices { Office }
+import ./offices { EditId, Office }
+import ./outbox { Outbox, Typed }
 
 // After this many ticks in which nothing is settled anywhere, the offices are taken to be stuck,
 // and the simulation skips to the story's next event or ends.
@@ -26,11 +27,15 @@ pub data Event { time: Size, action: Action }
 // Every office starts with `catalog`. Events at the same time happen in the order given.
 pub data Story { catalog: Catalog = Catalog {}, events: List<Event> = [] }
 
-pub type Step = acted(Action) | delivered(Envelope)
+// Only an outbox's makings are steps of their own. With no outbox, an edit is made as it's acted.
+pub type Step = acted(Action) | delivered(Envelope) | made(EditId, Edit)
 
 pub type Simulation {
   pub readonly cluster: Cluster,
   pub readonly network: Network,
+  // If this is false, the outboxes stay empty.
+  pub readonly uses_outbox: Bool,
+  pub readonly outboxes: [Outbox; 3] = [Outbox(), Outbox(), Outbox()],
   pub readonly down: Set<Office> = Set(),
   // The edits that were never made, because their office was down.
   pub readonly refused: List<Event> = [],
@@ -51,13 +56,19 @@ pub fn run<E>(
   story: Story,
   conditions: Conditions,
   watch: fn(Simulation, Step) fails E,
+  uses_outbox: Bool = false,
 ) -> Simulation {
-  var simulation = Simulation { cluster: Cluster(story.catalog), network: Network(conditions) }
+  var simulation = Simulation {
+    cluster: Cluster(story.catalog),
+    network: Network(conditions),
+    uses_outbox,
+  }
 
-  for event in story.events.sorted_by(event => event.time) {
+  for place, event in story.events.sorted_by(event => event.time) {
     simulation.run_until(event.time, watch)
-    simulation.act(event)
+    simulation.act(place, event)
     watch(simulation, :acted(event.action))
+    for office in simulation.offices_up() { simulation.make_due(office, watch) }
   }
 
   simulation.run_until(Int.max_value(), watch)
@@ -65,6 +76,8 @@ pub fn run<E>(
 }
 
 pub fn Simulation.node(self, office: Office) -> read Node { @cluster.nodes[Int(office)] }
+
+pub fn Simulation.outbox(self, office: Office) -> read Outbox { @outboxes[Int(office)] }
 
 pub fn Simulation.offices_up(self) -> List<Office> {
   Office.all.filter(office => not @down.has(office))
@@ -116,14 +129,33 @@ fn Simulation.deliver<E>(edit self, watch: fn(Simulation, Step) fails E) {
   answers = @cluster.deliver(envelope)
   if @node(envelope.to).schedule.committed.size > settled_before { @idle_ticks = 0 }
   @send(answers)
+  if envelope.message is :agree(id, _) and @node(envelope.to).outcome(id) is some(outcome) {
+    @outboxes[Int(envelope.to)].note_outcome(id, outcome)
+  }
+
   watch(self, :delivered(envelope))
+  @make_due(envelope.to, watch)
 }
 
-fn Simulation.act(edit self, event: Event) {
+// Makes each edit that's due in the outbox of an office that's up.
+fn Simulation.make_due<E>(edit self, office: Office, watch: fn(Simulation, Step) fails E) {
+  for at in @outbox(office).due_in_order() {
+    id = @node(office).next_id()
+    content = copy @outbox(office).entries[at].typed.content
+    requests = @cluster.make(office, content, @now)
+    @outboxes[Int(office)].note_making(at, id)
+    @send(requests)
+    watch(self, :made(id, content))
+  }
+}
+
+fn Simulation.act(edit self, place: Size, event: Event) {
   @now = event.time
   @idle_ticks = 0
   if event.action is not :make(_, _) { @paused.clear() }
   match event.action {
+    :make(office, content) if @uses_outbox =>
+      @outboxes[Int(office)].add(Typed { place, time: event.time, content })
     :make(office, _) if @down.has(office) => @refused.push(event)
     :make(office, content) => @send(@cluster.make(office, content, event.time))
     :crash(office) => {

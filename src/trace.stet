@@ -10,6 +10,7 @@ pub fn line(time: Int, step: Step) -> Text? {
   what = match step {
     :acted(action) => script.write_action(action)
     :delivered(sent) => "{sent.from.name} -> {sent.to.name}: {try describe(sent.message)}"
+    :made(id, content) => "{id.author.name} makes {id}: {script.write_edit(content)}"
   }
 
   "{"{time}".pad_start(6)}  {what}"
