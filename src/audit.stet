@@ -44,7 +44,7 @@ fn disagreement(a: Node, b: Node) -> Text? {
 }
 
 // For each string, the edits that have run on it, in order.
-fn histories(node: Node) -> Map<Text, List<EditId>> {
+pub fn histories(node: Node) -> Map<Text, List<EditId>> {
   var by_key = Map<Text, List<EditId>>()
   for id, _ in node.schedule.ran {
     if node.outcome(id) is some(:itself(proposal)) {

@@ -2,6 +2,7 @@
 import unicode
 import ./node { Node }
 import ./offices { EditId, Office, spaced }
+import ./overwrites
 import ./quoting { as_key, as_text }
 import ./script
 import ./simulation { Simulation }
@@ -20,6 +21,8 @@ pub fn describe(done: Simulation) -> Text {
 
   kept = outbox_rows(done)
   if not kept.is_empty() { sections.push(section("Still in the outbox", kept)) }
+  lost = if done.uses_outbox { overwrite_rows(done) } else { [] }
+  if not lost.is_empty() { sections.push(section("Overwritten by an older edit", lost)) }
   for node in done.cluster.nodes { sections.push(office_section(node, done.down.has(node.me))) }
   sections.join("\n")
 }
@@ -86,6 +89,11 @@ fn outbox_rows(done: Simulation) -> List<List<Text>> {
   }
 
   rows.sorted_by(row => row.0).map(row => row.1)
+}
+
+fn overwrite_rows(done: Simulation) -> List<List<Text>> {
+  overwrites.find(done)
+    .map(found => [as_key(found.key), "{found.last_set} overwrote {spaced(found.newer)}"].list())
 }
 
 fn office_section(node: Node, is_down: Bool) -> Text {
