@@ -2,12 +2,18 @@ import random
 import ./agreement { Proposal }
 import ./audit
 import ./blanks { Onlooker }
+import ./clerk { Clerk }
 import ./edits { conflict }
 import ./helpers { append, lisbon, tokyo }
+import ./invention
 
-fn play(events: [(Size, Action)], conditions: Conditions = Conditions {}) -> Simulation {
+fn play(
+  events: [(Size, Action)],
+  conditions: Conditions = Conditions {},
+  uses_outbox: Bool = false,
+) -> Simulation {
   story = Story { events: events.map(((time, action)) => Event { time, action }) }
-  run(story, conditions, (_, _) => {})
+  run(story, conditions, (_, _) => {}, uses_outbox)
 }
 
 fn Simulation.titles(self) -> List<Text> {
@@ -34,6 +40,35 @@ test "an office that's down makes no edits, and catches up when it restarts" {
   expect play(events).titles() == ["L", "L", ""]
   expect play(events).refused.size == 1
   expect play(events + [(9000, :restart(:tokyo))]).titles() == ["L", "L", "L"]
+}
+
+test "an edit that's held at the latest time that a script may give is made after it" {
+  events = ["a", "b"].map(ending => (Size(1 << 56), Action.make(:tokyo, append("title", ending))))
+  done = play(events, uses_outbox: true)
+  expect done.titles() == ["ab", "ab", "ab"]
+  expect done.node(:lisbon).schedule.committed[tokyo(2)].time > 1 << 56
+}
+
+test "an outbox makes an edit again however often it becomes a blank" {
+  var events: List<(Size, Action)> = [
+    (0, :cut(:tokyo, :lisbon)),
+    (0, :crash(:nairobi)),
+    (0, :make(:tokyo, append("title", "a"))),
+    (0, :make(:tokyo, append("title", "b"))),
+  ]
+
+  // Each time, Tokyo loses its draft, and hears of the blank just before the link is cut again.
+  for round in 1..=30 {
+    events.extend([(round * 100, :crash(:tokyo)), (round * 100, :restart(:tokyo))])
+    events.extend([
+      (round * 100, :mend(:tokyo, :lisbon)),
+      (round * 100 + 18, :cut(:tokyo, :lisbon)),
+    ])
+  }
+
+  done = play(events + [(9000, :restart(:nairobi))], Conditions { max_delay: 1 }, uses_outbox: true)
+  expect done.outbox(:tokyo).remade.size == 30
+  expect done.titles() == ["ab", "ab", "ab"]
 }
 
 test "a run ends with no majority, and goes on if one comes back" {
@@ -228,7 +263,7 @@ fn expect_forerunners_ran_first(forerunners: Forerunners, done: Simulation) {
   }
 }
 
-// Each edit is settled with the time that the story gave it, and each cycle runs by those.
+// Each edit is settled with the time at which it was made, and each cycle runs by those.
 fn expect_cycles_ran_by_time(times: Map<offices.EditId, Int>, node: Node) {
   for id in real_edits(node) { expect node.outcome(id)?.time() == times[id] }
   for group in node.schedule.groups() {
@@ -237,15 +272,24 @@ fn expect_cycles_ran_by_time(times: Map<offices.EditId, Int>, node: Node) {
 }
 
 // Plays a story, and checks that nothing runs early or out of turn, or is blanked without cause.
-fn watched(story: Story, seed: Int, loss: Loss, duplicates: network.Percent) -> Simulation {
+fn watched(
+  story: Story,
+  seed: Int,
+  loss: Loss,
+  duplicates: network.Percent,
+  uses_outbox: Bool,
+) -> Simulation {
+  var clerk = Clerk()
   var onlooker = Onlooker(), forerunners = Forerunners(), times = Map<offices.EditId, Int>()
   done = run(story, Conditions { seed, loss, duplicates, max_delay: 100 }, (now, step) => {
     if step is :delivered(envelope) { expect_nothing_ran_early(now.node(envelope.to)) }
     onlooker.see(now, step)
+    if uses_outbox { clerk.see(now, step) }
     note_forerunners(edit forerunners, now)
     for id, _ in now.cluster.made { _ = times.get_or_insert(id, now.now) }
-  })
+  }, uses_outbox)
 
+  if uses_outbox { clerk.expect_no_harm(done) }
   onlooker.expect_blanks_had_cause(done)
   expect_forerunners_ran_first(forerunners, done)
   for node in done.cluster.nodes { expect_cycles_ran_by_time(times, node) }
@@ -289,7 +333,9 @@ test "the rules hold in any story, on any network" (
   loss: Loss,
   duplicates: network.Percent,
 ) {
-  expect_rules_at_the_end(watched(mended(story_of(moves)), seed, loss, duplicates))
+  expect_rules_at_the_end(
+    watched(mended(story_of(moves)), seed, loss, duplicates, each(false, true))
+  )
 }
 
 // Long cycles need a crowd of edits, and the offices' numbers drift apart as they make them.
@@ -300,8 +346,16 @@ test "in a crowd of edits to one string, none overtakes one that came before it"
     action: :make(Office.all[rng.below(3)], append("title")),
   })
 
-  done = watched(Story { events }, seed: 1, loss: each(0, 20), duplicates: 0)
+  done = watched(Story { events }, seed: 1, loss: each(0, 20), duplicates: 0, uses_outbox: false)
   expect done.node(:lisbon).schedule.groups().any(group => group.size > 20)
+}
+
+test "in a crowd of edits and outages, the outboxes lose none and repeat none" {
+  recipe = invention.Recipe { seed: each(1..=3), edits: 60, strings: 6, crashes: 4, cuts: 4 }
+  done =
+    watched(invention.invent(recipe), seed: 1, loss: each(0, 50), duplicates: 10, uses_outbox: true)
+  expect done.outboxes.any(kept => not kept.remade.is_empty())
+  expect done.cluster.nodes.all(node => real_edits(node).size == 60)
 }
 
 // Rule 6 asks nothing of an office that's down or alone. The others have to finish without it.
@@ -357,7 +411,7 @@ test "a majority finishes, though an office never comes back or a link stays cut
   })
 
   events = lasting + outage.map(action => Event { time, action })
-  expect_the_rest_finished(watched(Story { events }, seed, loss, duplicates))
+  expect_the_rest_finished(watched(Story { events }, seed, loss, duplicates, each(false, true)))
 }
 
 test "whoever can reach a majority finishes, however a story ends" (
@@ -366,7 +420,7 @@ test "whoever can reach a majority finishes, however a story ends" (
   loss: Loss,
   duplicates: network.Percent,
 ) {
-  expect_the_rest_finished(watched(story_of(moves), seed, loss, duplicates))
+  expect_the_rest_finished(watched(story_of(moves), seed, loss, duplicates, each(false, true)))
 }
 
 test "the offices on either side of a cut link hear of each other's edits through the third" {
