@@ -1,5 +1,7 @@
 // One office's outbox, which keeps each edit of the script until it's settled as itself. It says
 // which edits are due to be made, and is told of each making and each outcome.
+part proofs/outbox
+
 import ./agreement { Outcome }
 import ./edits { Edit }
 import ./offices { EditId }
@@ -31,29 +33,82 @@ pub type Outbox {
   pub readonly remade: Map<EditId, EditId> = Map(),
   last_to_name: Map<Text, Size> = Map(),
 }
+  // An edit is due just when it needs making, and no earlier one in the outbox names its strings.
+  claim every at: Size {
+    @due.has(at) == (is_free(@entries, at) and @entries[at].stage is :held | :blanked(_))
+  }
+
+  // No edit is made before that's so.
+  claim every at in 0..@entries.size { @entries[at].stage is :held or is_free(@entries, at) }
+
+  claim knows_last_to_name(@entries, @last_to_name)
+  claim are_linked(@entries)
 
 pub fn Outbox.new() -> Outbox { Outbox {} }
 
 // Adds an edit that comes after all the others in script order.
 pub fn Outbox.add(edit self, typed: Typed) {
+  claim @keeps_edits(old self) and @entries.size == (old @entries).size + 1
+  claim @entries[@entries.size - 1].typed == typed
+
   at = @entries.size
+  keys = typed.content.keys
+  blockers = @blockers_for(keys)
+  for done, key in keys {
+    invariant every other: Text {
+      @last_to_name.get(other)
+        == if keys[..done].has(other) { at } else { (old @last_to_name).get(other) }
+    }
+
+    @last_to_name[key] = at
+  }
+
+  for blocker in blockers {
+    invariant @entries.size == at and every other in 0..at {
+      @entries[other].is_joined(
+        (old @entries)[other],
+        at,
+        blockers.has(other) and not _rest.has(other),
+      )
+    }
+
+    @entries[blocker].followers.push(at)
+  }
+
+  if blockers.is_empty() { @due.add(at) }
+  @entries.push(Entry { typed, blockers })
+  proof adding_is_safe(old self, @entries)
+  proof free_means_unblocked(@entries)
+}
+
+fn Outbox.blockers_for(self, keys: [Text]) -> Set<Size> {
+  claim @is_blocked_by(keys, result)
+
   var blockers = Set<Size>()
-  for key in typed.content.keys {
+  for done, key in keys {
+    invariant @is_blocked_by(keys[..done], blockers)
+
     last = @last_to_name.get(key) else continue
     if @entries[last].stage is not :left(_) { blockers.add(last) }
   }
 
-  for key in typed.content.keys { @last_to_name[key] = at }
-  for blocker in blockers { @entries[blocker].followers.push(at) }
-  if blockers.is_empty() { @due.add(at) }
-  @entries.push(Entry { typed, blockers })
+  blockers
 }
 
-pub fn Outbox.due_in_order(self) -> List<Size> { @due.keys().sorted() }
+pub fn Outbox.due_in_order(self) -> List<Size> {
+  claim every at: Size { result.has(at) == @due.has(at) }
+  claim every j in 0..result.size {
+    every i in 0..j { result[i] < result[j] }
+  }
+
+  @due.keys().sorted()
+}
 
 // Notes that the office has made an entry that was due.
 pub fn Outbox.note_making(edit self, at: Size, id: EditId) {
   require @due.has(at)
+
+  claim @keeps_edits(old self)
 
   @due.swap_remove(at)
   if @entries[at].stage is :blanked(blank) { @remade[blank] = id }
@@ -63,6 +118,8 @@ pub fn Outbox.note_making(edit self, at: Size, id: EditId) {
 
 // Notes what the office has settled an edit as. Another office's edit, or old news, does nothing.
 pub fn Outbox.note_outcome(edit self, id: EditId, outcome: Outcome) {
+  claim @keeps_edits(old self)
+
   at = copy @origins.get(id) else return
   if @entries[at].stage != :made(id) { return }
   if outcome is :blank {
@@ -72,8 +129,24 @@ pub fn Outbox.note_outcome(edit self, id: EditId, outcome: Outcome) {
   }
 
   @entries[at].stage = :left(id)
-  for follower in copy @entries[at].followers {
+  followers = copy @entries[at].followers
+  spec before = @entries
+  for done, follower in followers {
+    invariant @entries.size == before.size and every other in 0..before.size {
+      @entries[other].is_released(before[other], at, followers[..done].has(other))
+    }
+
+    invariant every other: Size {
+      @due.has(other)
+        == ((old @due).has(other)
+          or (followers[..done].has(other) and @entries[other].blockers.is_empty()))
+    }
+
     @entries[follower].blockers.swap_remove(at)
     if @entries[follower].blockers.is_empty() { @due.add(follower) }
   }
+
+  proof leaving_is_safe(old @entries, @entries, at)
+  proof free_means_unblocked(old @entries)
+  proof free_means_unblocked(@entries)
 }
