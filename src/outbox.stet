@@ -41,6 +41,19 @@ pub type Outbox {
   // No edit is made before that's so.
   claim every at in 0..@entries.size { @entries[at].stage is :held or is_free(@entries, at) }
 
+  // Each making is of one entry, and is numbered after the last making of each that held it.
+  claim every id, at in @origins {
+    at < @entries.size and @entries[at].stage is not :held and every earlier in 0..at {
+      if @entries[earlier].conflicts_with(@entries[at]) {
+        @entries[earlier].stage is :left(first) and first.number < id.number
+      }
+    }
+  }
+
+  claim every at in 0..@entries.size {
+    if @entries[at].stage is :made(id) | :blanked(id) | :left(id) { @origins.get(id) == at }
+  }
+
   claim knows_last_to_name(@entries, @last_to_name)
   claim are_linked(@entries)
 
@@ -50,6 +63,7 @@ pub fn Outbox.new() -> Outbox { Outbox {} }
 pub fn Outbox.add(edit self, typed: Typed) {
   claim @keeps_edits(old self) and @entries.size == (old @entries).size + 1
   claim @entries[@entries.size - 1].typed == typed
+  claim @keeps_other_stages(old self, (old @entries).size) and identical(@origins, old @origins)
 
   at = @entries.size
   keys = typed.content.keys
@@ -106,9 +120,14 @@ pub fn Outbox.due_in_order(self) -> List<Size> {
 
 // Notes that the office has made an entry that was due.
 pub fn Outbox.note_making(edit self, at: Size, id: EditId) {
-  require @due.has(at)
+  proved require @due.has(at)
+  proved require every earlier, _ in @origins { earlier.number < id.number }
 
   claim @keeps_edits(old self)
+  claim @keeps_other_stages(old self, at) and @entries[at].stage == :made(id)
+  claim every other: EditId {
+    @origins.get(other) == if other == id { at } else { (old @origins).get(other) }
+  }
 
   @due.swap_remove(at)
   if @entries[at].stage is :blanked(blank) { @remade[blank] = id }
@@ -119,6 +138,12 @@ pub fn Outbox.note_making(edit self, at: Size, id: EditId) {
 // Notes what the office has settled an edit as. Another office's edit, or old news, does nothing.
 pub fn Outbox.note_outcome(edit self, id: EditId, outcome: Outcome) {
   claim @keeps_edits(old self)
+  claim identical(@origins, old @origins) and @entries.size == (old @entries).size
+  claim every at in 0..@entries.size {
+    was = (old @entries)[at].stage
+    @entries[at].stage
+      == if was != :made(id) { was } else if outcome is :blank { :blanked(id) } else { :left(id) }
+  }
 
   at = copy @origins.get(id) else return
   if @entries[at].stage != :made(id) { return }

@@ -1,4 +1,6 @@
 // Plays a story of edits, crashes and cut links to the three nodes, over the simulated network.
+part proofs/simulation
+
 import ./cluster { Cluster }
 import ./edits { Catalog, Edit }
 import ./network { Conditions, Network }
@@ -33,7 +35,6 @@ pub type Step = acted(Action) | delivered(Envelope) | made(EditId, Edit)
 pub type Simulation {
   pub readonly cluster: Cluster,
   pub readonly network: Network,
-  // If this is false, the outboxes stay empty.
   pub readonly uses_outbox: Bool,
   pub readonly outboxes: [Outbox; 3] = [Outbox(), Outbox(), Outbox()],
   pub readonly down: Set<Office> = Set(),
@@ -49,6 +50,12 @@ pub type Simulation {
   claim every envelope: Envelope {
     if @network.carries(envelope) { @cluster.sent.has(envelope) }
   }
+
+  // Each outbox goes only by what its own office has made and settled, and accounts for every
+  // making.
+  claim every office: Office { is_backed(@outboxes[Int(office)], @cluster, office) }
+  claim @uses_outbox or every office: Office { @outboxes[Int(office)].entries.is_empty() }
+  claim every id, _ in @cluster.made { @outboxes[Int(id.author)].origins.has(id) == @uses_outbox }
 
 // Runs until the offices that are up have nothing left to do, or are stuck. `watch` is shown each
 // step just after it's taken.
@@ -129,24 +136,41 @@ fn Simulation.deliver<E>(edit self, watch: fn(Simulation, Step) fails E) {
   answers = @cluster.deliver(envelope)
   if @node(envelope.to).schedule.committed.size > settled_before { @idle_ticks = 0 }
   @send(answers)
-  if envelope.message is :agree(id, _) and @node(envelope.to).outcome(id) is some(outcome) {
-    @outboxes[Int(envelope.to)].note_outcome(id, outcome)
-  }
-
+  if envelope.message is :agree(id, _) { @update_outbox(envelope.to, id) }
   watch(self, :delivered(envelope))
   @make_due(envelope.to, watch)
 }
 
+fn Simulation.update_outbox(edit self, office: Office, id: EditId) {
+  if @node(office).outcome(id) is some(outcome) { @outboxes[Int(office)].note_outcome(id, outcome) }
+}
+
 // Makes each edit that's due in the outbox of an office that's up.
 fn Simulation.make_due<E>(edit self, office: Office, watch: fn(Simulation, Step) fails E) {
-  for at in @outbox(office).due_in_order() {
-    id = @node(office).next_id()
-    content = copy @outbox(office).entries[at].typed.content
-    requests = @cluster.make(office, content, @now)
-    @outboxes[Int(office)].note_making(at, id)
-    @send(requests)
-    watch(self, :made(id, content))
+  claim if succeeds { @outbox(office).due.is_empty() }
+
+  due = @outbox(office).due_in_order()
+  for done, at in due {
+    invariant every other: Size { @outbox(office).due.has(other) == due[done..].has(other) }
+
+    id = @make_entry(office, at)
+    watch(self, :made(id, @cluster.made[id]))
   }
+}
+
+fn Simulation.make_entry(edit self, office: Office, at: Size) -> EditId {
+  proved require @outbox(office).due.has(at)
+
+  claim every other: Size {
+    @outbox(office).due.has(other) == (other != at and (old self).outbox(office).due.has(other))
+  }
+
+  proof cluster.numbers_only_rise(@cluster, office)
+  id = @node(office).next_id()
+  requests = @cluster.make(office, @outbox(office).entries[at].typed.content, @now)
+  @outboxes[Int(office)].note_making(at, id)
+  @send(requests)
+  id
 }
 
 fn Simulation.act(edit self, place: Size, event: Event) {

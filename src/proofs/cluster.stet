@@ -269,6 +269,13 @@ proof fn earlier_dependencies_run_first(office: Node, first: EditId, second: Edi
   schedule.earlier_edits_run_first(office.schedule, first, second)
 }
 
+// An office's next id is higher than any that it has used.
+pub proof fn numbers_only_rise(cluster: Cluster, office: Office) {
+  claim every id, _ in cluster.made {
+    id.author != office or id.number <= cluster.nodes[Int(office)].known[Int(office)]
+  }
+}
+
 // Each method of a Cluster claims to follow the state before it, so it follows every earlier one.
 pub proof fn steps_join(first: Cluster, second: Cluster, third: Cluster) {
   require second.follows(first) and third.follows(second)

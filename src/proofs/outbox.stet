@@ -18,6 +18,13 @@ pub spec fn Outbox.keeps_edits(self, before: Outbox) -> Bool {
     and every at in 0..before.entries.size { @entries[at].typed == before.entries[at].typed }
 }
 
+// No other entry has moved on.
+pub spec fn Outbox.keeps_other_stages(self, before: Outbox, changed: Int) -> Bool {
+  every at in 0..before.entries.size {
+    at == changed or @entries[at].stage == before.entries[at].stage
+  }
+}
+
 spec fn knows_last_to_name(entries: [Entry], last_to_name: Map<Text, Size>) -> Bool {
   (every key, last in last_to_name {
     last < entries.size and entries[last].typed.content.keys.has(key)
