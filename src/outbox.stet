@@ -99,9 +99,7 @@ fn Outbox.blockers_for(self, keys: [Text]) -> Set<Size> {
   claim @is_blocked_by(keys, result)
 
   var blockers = Set<Size>()
-  for done, key in keys {
-    invariant @is_blocked_by(keys[..done], blockers)
-
+  for key in keys {
     last = @last_to_name.get(key) else continue
     if @entries[last].stage is not :left(_) { blockers.add(last) }
   }

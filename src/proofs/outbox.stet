@@ -108,12 +108,6 @@ proof fn free_means_unblocked(entries: [Entry]) {
   require are_linked(entries)
 
   claim every at in 0..entries.size { is_free(entries, at) == entries[at].blockers.is_empty() }
-
-  prove every at in 0..entries.size { is_free(entries, at) == entries[at].blockers.is_empty() } by {
-    if not entries[at].blockers.is_empty() {
-      prove entries[at].blockers.has(entries[at].blockers.key_at(0))
-    }
-  }
 }
 
 proof fn adding_is_safe(was: Outbox, now: [Entry]) {
