@@ -11,6 +11,7 @@ command simulates that, with crashes and a bad network, and prints the graph and
     tmp/main run stories/studio.txt
     tmp/main run stories/studio.txt --seed 2 --loss 20 --duplicates 10 --max-delay 80 --trace
     tmp/main invent --seed 7 --edits 30 --crashes 2 --cuts 1 | tmp/main run --loss 10
+    tmp/main run stories/studio.txt --outbox
 
 `run` plays a script, and `invent` prints a random one. The same options always give the same run.
 The first run above begins like this. L2 is Lisbon's second edit, and parentheses mark a cycle.
@@ -30,14 +31,31 @@ The first run above begins like this. L2 is Lisbon's second edit, and parenthese
       empty   "The basket is empty. Fill the cart!"
       title   "My basket (cart 1 of 2)"
 
-The edits of a cycle run by the time that the script gives each, earliest first. An edit's author
-sends that time along with its text, and the offices' clocks are taken to be right.
+The edits of a cycle run by the time at which each was made, earliest first. An edit's author sends
+that time along with its text, and the offices' clocks are taken to be right.
+
+An edit that becomes a blank is lost, and so is one at an office that's down, unless you pass
+`--outbox`. Each office then keeps its edits until they're settled as themselves. It holds an edit
+while it's down, or while an earlier one in its outbox names the same string, and makes a blank
+again under a new number. The report lists what's still in the outboxes. A held `set` can wipe out
+newer work, so it also lists each string whose last `set` did. NOTES.md has the exact rules.
+
+    Graph
+      T1  set title Old  became a blank, made again as T2
+      L1  set title New  depends on nothing
+      T2  set title Old  depends on L1 T1
+
+    Still in the outbox
+      900  nairobi set help Help  held
+
+    Overwritten by an older edit
+      title  T2 overwrote L1
 
 A key, text or term with a character that can't be shown, such as a line break or a direction mark,
 prints as `$'Line one\nLine two\u200f'`.
 
 It exits with 2 for a wrong script or option, and with 1 if offices disagree, or if two that are up
-and linked didn't settle every edit, which can happen at about 95% loss and above. It exits with 101
+and linked didn't settle every edit, which can happen at about 90% loss and above. It exits with 101
 if it can't write its output.
 
 A script has starting strings, and events that each begin with a time in milliseconds and an office.
@@ -55,7 +73,9 @@ Quotes, `$'…'` and `#` comments work as in a shell.
 An edit lists every earlier one that conflicts with it, so the cost grows with the square of the
 edits to one string. A million edits to 100,000 strings take about 30 seconds and 2 GB, and 10,000
 edits to a single string take about 20 seconds and 2.6 GB. Near 100% loss, edits pile up and every
-one is repeated each round trip, so that cost grows with the square too.
+one is repeated each round trip, so that cost grows with the square too. An outbox of 100,000 edits
+to 10,000 strings takes about 2 seconds. Near 100% loss it makes each edit dozens of times, so 1,000
+edits can take over a minute.
 
 ## What's proved, checked and tested
 
@@ -84,9 +104,20 @@ are those of the rules in NOTES.md.
   there. Printing that is only tested.
 - The simulated network delivers only messages that an office has sent.
 
+With `--outbox` those all hold, with each making as an edit, and so do these. The theorems are in
+src/proofs/simulation.stet, and the claims in src/outbox.stet.
+- Of all the makings of one edit in an outbox, at most one is settled as itself, at any office (9).
+- An edit leaves its outbox only once its own office has settled it as itself, as it was typed (10).
+  It's made again only once its own office has settled it as a blank.
+- No edit is made while an earlier one in its outbox names one of its strings. The outbox has it due
+  as soon as there's none. That the simulation then makes it at once is only tested.
+- If an office has run an edit as itself, it first ran, as itself, each conflicting edit that came
+  before it in that outbox, provided that the author's clock didn't go back (11). That the
+  simulation's clock doesn't is only tested.
+
 **Checked on every call.** The search for cycles isn't proved. Each group of edits that it finds is
 checked before it runs, and so is that the groups include the edit that was ready. The program
-panics if either check fails. The proofs of rules 3, 4, 5 and 7, and of a cycle's order, rest on
+panics if either check fails. The proofs of rules 3, 4, 5, 7 and 11, and of a cycle's order, rest on
 those checks.
 
 **Where the proofs stop.** They're for exactly three offices, and say nothing of a run that panics.
@@ -96,17 +127,21 @@ never settled anything would satisfy them all.
 **Only tested,** on written and generated stories:
 - That offices which can reach a majority settle and run every edit that they've heard of (6). The
   stories include an office that never comes back, a link that stays cut, and up to 60% loss.
+- That such an office empties its outbox (10), on the same stories.
+- That each edit of the script goes into its outbox once, in script order, or with no outbox is made
+  at most once (9). And that an office makes edits only while it's up, and in script order when
+  several are freed together.
 - When an office takes an edit over, and so how few edits become blanks. A takeover needs the
   silence that NOTES.md gives. With no loss, an edit stays itself if its author is in touch with
   one other office for the two round trips after making it. In one run of 600 edits that don't
   conflict, 20% loss blanks none, and 50% loss blanks at most 12.
-- That the search for cycles passes its checks, and that each edit gets its time from the script.
+- That the search for cycles passes its checks, and that each edit gets the time of its making.
 - That two different texts never print alike, and no control character or direction mark is printed
   raw (8). Every character is tried. A key in an office's strings has no quotes, so two keys can
-  look alike there, which NOTES.md asks about.
+  look alike there.
 - That the simulation plays the story's events as written, the network's delays and losses, the
-  script's format and the report.
-- That a long outage, or a long chain of waiting edits, doesn't stall the command.
+  script's format and the report, including which edits were overwritten.
+- That a long outage, a long outbox or a long chain of waiting edits doesn't stall the command.
 
 After each run, the command also compares the offices' outcomes, orders and texts. No script can
 make them differ, so a test does that by hand, to each office in turn.
@@ -121,8 +156,10 @@ make them differ, so a test does that by hand, to each office in turn.
 | schedule.stet | The order of execution, with the check in cycles.stet |
 | edits.stet | Edits, and what they do to the text |
 | cluster.stet | The three nodes together, and all that can happen to them |
+| outbox.stet | Which of an office's edits are held, and which are due to be made |
 | network.stet, simulation.stet | The simulated network, and the loop that drives the cluster |
 | script.stet, invention.stet | Reading and inventing stories |
 | report.stet, trace.stet, audit.stet | What the command prints and checks |
+| overwrites.stet | Finding the strings in which a late `set` wiped out newer work |
 | quoting.stet | How a key, text or term is printed |
 | proofs/ | The theorems above, and each part's share of their proof |
