@@ -1,5 +1,12 @@
 # Notes
 
+## Open question
+What should `withdraw` do to an edit that its office has already proposed? The ticket has any making
+end as a blank. But another office may have voted for this one, or even run it, without its author
+knowing, so forcing a blank would break rule 1. For now the edit stays in the outbox until its office
+has it settled. If it's a blank, it's taken back then. If it's itself, or the run ends first, the
+row says `took back nothing`. Should that row say that the withdrawal came too late?
+
 ## Rules that must always hold
 1. An edit is settled the same way at every office: as itself, with one list of dependencies, or as
    a blank.
@@ -16,10 +23,13 @@
 8. Two different texts never print alike, byte for byte, and no control character or direction mark
    from a script is printed raw.
 9. No edit of the script takes effect twice.
-10. With `--outbox`, no edit leaves its outbox unless it's settled as itself, and an office that's
-    up and can reach a majority empties its outbox.
+10. With `--outbox`, no edit leaves its outbox unless it's settled as itself or taken back, and an
+    office that's up and can reach a majority empties its outbox.
 11. With `--outbox`, no office runs an edit as itself until it has run, as itself, each conflicting
-    edit that the script gives the same author earlier.
+    edit that the script gives the same author earlier, and that wasn't taken back.
+12. An edit that the report says was taken back changes no text at any office.
+13. A withdrawal takes back one edit at most, and only its own office's.
+14. Withdrawals make no difference to what a valid script with no `withdraw` prints.
 
 Rules 1 to 8 hold with or without `--outbox`, where each making of an edit counts as an edit.
 
@@ -52,7 +62,8 @@ Rules 1 to 8 hold with or without `--outbox`, where each making of an edit count
 - A script's events may be in any order. Those with the same time happen in the order written.
 - A cut link loses the messages that are on it, and offices don't pass messages on for each other.
 - An office that can reach nobody makes no more checks once all it has left to do is repeat its
-  requests. The next message, crash, restart, cut or mend starts them again.
+  requests. The next message, crash, restart, cut or mend starts them again, and so does giving up
+  a making for a withdrawal.
 - A run skips to the next event, or ends, once the other offices that are up have settled all that
   they've heard of, or after 1,000 round trips with no event in which nothing was settled. Ending
   with no majority isn't a fault.
@@ -89,3 +100,15 @@ With `--outbox`:
   that's down, ran that string's edits, without blanks. It lists all those edits in the order run,
   even a rename that changed nothing. Rows sort by key.
 - Those two sections come before the offices, are left out if empty, and don't change the exit code.
+
+With `withdraw`, which takes one key, and is refused with exit code 2 without `--outbox`:
+- It takes back the last edit in its office's outbox that names the key, even if the office is down
+  or cut off. A rename goes whole. Finding none isn't an error.
+- The outbox then treats the edit as never typed, so a second withdrawal finds the one before it.
+- If the edit was made but not yet proposed, its office gives that making up, as in a crash. It keeps
+  its number and its row, becomes a blank by an ordinary takeover, and isn't made again.
+- An office proposes a making once a majority has said what conflicts with it, unless it has joined
+  a takeover. From then on a withdrawal waits, as in the open question. Meanwhile the edit still
+  holds later ones, and another withdrawal that finds it takes back nothing.
+- `Withdrawals` comes straight after the graph, and is left out if empty. It has a row for each
+  withdrawal, in script order across all offices.
