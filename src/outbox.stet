@@ -12,14 +12,20 @@ pub data Typed { place: Size, time: Size, content: Edit }
 // How far an edit has got, with its latest making. A blanked one is about to be made again.
 pub type Stage = held | made(EditId) | blanked(EditId) | left(EditId)
 
-// For each of its strings, an entry waits only for the last one before it that names that string,
-// which can't leave before those that it waits for in turn.
+// The edits in the outbox that name a string form a queue, which is linked both ways so that one
+// can leave from the middle. An entry's links mean nothing once it has left.
 pub data Entry {
   typed: Typed,
   stage: Stage = :held,
-  // The entries that it's still waiting for, and those that have waited for it.
-  blockers: Set<Size>,
-  followers: List<Size> = [],
+  // For each of its strings, the entry just before it in the queue, and the one just after it.
+  blockers: Links,
+  followers: Links = Map(),
+}
+
+pub type Links = Map<Text, Size>
+
+fn set_link(edit links: Links, key: Text, to: Size?) {
+  if to is some(at) { links[key] = at } else { _ = links.swap_remove(key) }
 }
 
 // Entries are known by their position, and so stay in the list when they leave the outbox.
@@ -31,7 +37,8 @@ pub type Outbox {
   pub readonly origins: Map<EditId, Size> = Map(),
   // Each blank that was made again, with the making that replaced it.
   pub readonly remade: Map<EditId, EditId> = Map(),
-  last_to_name: Map<Text, Size> = Map(),
+  // The end of each string's queue.
+  last_to_name: Links = Map(),
 }
   // An edit is due just when it needs making, and no earlier one in the outbox names its strings.
   claim every at: Size {
@@ -54,8 +61,7 @@ pub type Outbox {
     if @entries[at].stage is :made(id) | :blanked(id) | :left(id) { @origins.get(id) == at }
   }
 
-  claim knows_last_to_name(@entries, @last_to_name)
-  claim are_linked(@entries)
+  claim are_linked(@entries, @last_to_name)
 
 pub fn Outbox.new() -> Outbox { Outbox {} }
 
@@ -67,44 +73,16 @@ pub fn Outbox.add(edit self, typed: Typed) {
 
   at = @entries.size
   keys = typed.content.keys
-  blockers = @blockers_for(keys)
-  for done, key in keys {
-    invariant every other: Text {
-      @last_to_name.get(other)
-        == if keys[..done].has(other) { at } else { (old @last_to_name).get(other) }
-    }
-
-    @last_to_name[key] = at
-  }
-
-  for blocker in blockers {
-    invariant @entries.size == at and every other in 0..at {
-      @entries[other].is_joined(
-        (old @entries)[other],
-        at,
-        blockers.has(other) and not _rest.has(other),
-      )
-    }
-
-    @entries[blocker].followers.push(at)
-  }
-
-  if blockers.is_empty() { @due.add(at) }
-  @entries.push(Entry { typed, blockers })
-  proof adding_is_safe(old self, @entries)
-  proof free_means_unblocked(@entries)
-}
-
-fn Outbox.blockers_for(self, keys: [Text]) -> Set<Size> {
-  claim @is_blocked_by(keys, result)
-
-  var blockers = Set<Size>()
+  var blockers: Links = Map()
   for key in keys {
     last = @last_to_name.get(key) else continue
-    if @entries[last].stage is not :left(_) { blockers.add(last) }
+    blockers[key] = last
+    @entries[last].followers[key] = at
   }
 
-  blockers
+  for key in keys { @last_to_name[key] = at }
+  if blockers.is_empty() { @due.add(at) }
+  @entries.push(Entry { typed, blockers })
 }
 
 pub fn Outbox.due_in_order(self) -> List<Size> {
@@ -148,28 +126,24 @@ pub fn Outbox.note_outcome(edit self, id: EditId, outcome: Outcome) {
   if outcome is :blank {
     @entries[at].stage = :blanked(id)
     @due.add(at)
-    return
+  } else {
+    @remove(at, :left(id))
   }
+}
 
-  @entries[at].stage = :left(id)
-  followers = copy @entries[at].followers
-  spec before = @entries
-  for done, follower in followers {
-    invariant @entries.size == before.size and every other in 0..before.size {
-      @entries[other].is_released(before[other], at, followers[..done].has(other))
+// Takes an entry out of each of its queues, and frees those that nothing else holds.
+fn Outbox.remove(edit self, at: Size, stage: Stage) {
+  @entries[at].stage = stage
+  gone = copy @entries[at]
+  for key in gone.typed.content.keys {
+    blocker = gone.blockers.get(key)
+    follower = gone.followers.get(key)
+    if blocker is some(earlier) { set_link(edit @entries[earlier].followers, key, follower) }
+    if follower is some(later) {
+      set_link(edit @entries[later].blockers, key, blocker)
+      if @entries[later].blockers.is_empty() { @due.add(later) }
+    } else {
+      set_link(edit @last_to_name, key, blocker)
     }
-
-    invariant every other: Size {
-      @due.has(other)
-        == ((old @due).has(other)
-          or (followers[..done].has(other) and @entries[other].blockers.is_empty()))
-    }
-
-    @entries[follower].blockers.swap_remove(at)
-    if @entries[follower].blockers.is_empty() { @due.add(follower) }
   }
-
-  proof leaving_is_safe(old @entries, @entries, at)
-  proof free_means_unblocked(old @entries)
-  proof free_means_unblocked(@entries)
 }
