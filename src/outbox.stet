@@ -1,5 +1,5 @@
-// One office's outbox, which keeps each edit of the script until it's settled as itself. It says
-// which edits are due to be made, and is told of each making and each outcome.
+// One office's outbox, which keeps each edit of the script until it's settled as itself or taken
+// back. It says which edits are due to be made, and is told of each making and each outcome.
 part proofs/outbox
 
 import ./agreement { Outcome }
@@ -9,8 +9,16 @@ import ./offices { EditId }
 // An edit as the script gives it. `place` is its position in script order, across all offices.
 pub data Typed { place: Size, time: Size, content: Edit }
 
-// How far an edit has got, with its latest making. A blanked one is about to be made again.
-pub type Stage = held | made(EditId) | blanked(EditId) | left(EditId)
+// How far an edit has got, with its latest making.
+pub type Stage =
+  | held
+  | made(EditId)
+  | blanked(EditId)      // is about to be made again
+  | withdrawing(EditId)  // will be taken back if this making becomes a blank
+  | left(EditId)         // was settled as itself
+  | withdrawn(EditId?)   // was taken back, with the making that was given up for that, if any
+
+pub fn Stage.is_in_outbox(self) -> Bool { self is not :left(_) and self is not :withdrawn(_) }
 
 // The edits in the outbox that name a string form a queue, which is linked both ways so that one
 // can leave from the middle. An entry's links mean nothing once it has left.
@@ -46,19 +54,25 @@ pub type Outbox {
   }
 
   // No edit is made before that's so.
-  claim every at in 0..@entries.size { @entries[at].stage is :held or is_free(@entries, at) }
+  claim every at in 0..@entries.size {
+    @entries[at].stage is :held | :withdrawn(none) or is_free(@entries, at)
+  }
 
-  // Each making is of one entry, and is numbered after the last making of each that held it.
+  // Each making is of one entry, and is numbered after the last making of each that held it and
+  // wasn't taken back.
   claim every id, at in @origins {
     at < @entries.size and @entries[at].stage is not :held and every earlier in 0..at {
       if @entries[earlier].conflicts_with(@entries[at]) {
-        @entries[earlier].stage is :left(first) and first.number < id.number
+        @entries[earlier].stage is :withdrawn(_)
+          or (@entries[earlier].stage is :left(first) and first.number < id.number)
       }
     }
   }
 
   claim every at in 0..@entries.size {
-    if @entries[at].stage is :made(id) | :blanked(id) | :left(id) { @origins.get(id) == at }
+    if @entries[at].stage is :made(id) | :blanked(id) | :withdrawing(id) | :left(id) {
+      @origins.get(id) == at
+    }
   }
 
   claim are_linked(@entries, @last_to_name)
@@ -116,24 +130,42 @@ pub fn Outbox.note_outcome(edit self, id: EditId, outcome: Outcome) {
   claim @keeps_edits(old self)
   claim identical(@origins, old @origins) and @entries.size == (old @entries).size
   claim every at in 0..@entries.size {
-    was = (old @entries)[at].stage
-    @entries[at].stage
-      == if was != :made(id) { was } else if outcome is :blank { :blanked(id) } else { :left(id) }
+    @entries[at].stage == (old @entries)[at].stage.after_outcome(id, outcome)
   }
 
   at = copy @origins.get(id) else return
-  if @entries[at].stage != :made(id) { return }
-  if outcome is :blank {
+  stage = copy @entries[at].stage
+  if stage != :made(id) and stage != :withdrawing(id) { return }
+  if outcome is :itself(_) {
+    @remove(at, :left(id))
+  } else if stage is :withdrawing(_) {
+    @remove(at, :withdrawn(none))
+  } else {
     @entries[at].stage = :blanked(id)
     @due.add(at)
-  } else {
-    @remove(at, :left(id))
+  }
+}
+
+// The entry that withdrawing this key is about: the last in the outbox to name it, unless an
+// earlier withdrawal is waiting for that one.
+pub fn Outbox.find_to_withdraw(self, key: Text) -> Size? {
+  at = try @last_to_name.get(key)
+  if @entries[at].stage is :withdrawing(_) { none } else { at }
+}
+
+// Takes an entry back. If its making is proposed, that has to wait for the outcome.
+pub fn Outbox.withdraw(edit self, at: Size, is_proposed: Bool) {
+  match copy @entries[at].stage {
+    :made(id) if is_proposed => @entries[at].stage = :withdrawing(id)
+    :made(id) => @remove(at, :withdrawn(id))
+    else => @remove(at, :withdrawn(none))
   }
 }
 
 // Takes an entry out of each of its queues, and frees those that nothing else holds.
 fn Outbox.remove(edit self, at: Size, stage: Stage) {
   @entries[at].stage = stage
+  @due.swap_remove(at)
   gone = copy @entries[at]
   for key in gone.typed.content.keys {
     blocker = gone.blockers.get(key)

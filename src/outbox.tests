@@ -43,11 +43,43 @@ test "a blank keeps its place, and is due again just once" {
   expect outbox.due_in_order() == [] and outbox.remade.get(tokyo(1)) == tokyo(2)
 }
 
+test "taking an edit from the middle of a queue frees only what nothing else holds" {
+  var outbox = outbox_of([
+    append("help"),
+    rename_in(["title", "help", "menu"]),
+    append("help"),
+    append("menu"),
+  ])
+
+  expect outbox.find_to_withdraw("title") == 1
+  outbox.withdraw(1, is_proposed: false)
+  expect outbox.due_in_order() == [0, 3] and outbox.find_to_withdraw("title") is none
+  outbox.note_making(0, tokyo(1))
+  outbox.note_outcome(tokyo(1), itself())
+  expect outbox.due_in_order() == [2, 3]
+}
+
+test "a proposed edit holds the next until it's settled, and only a blank is taken back" {
+  var outbox = outbox_of([rename_in(["title", "help"]), append("help")])
+  outbox.note_making(0, tokyo(1))
+  outbox.withdraw(0, is_proposed: true)
+  expect outbox.due_in_order() == [] and outbox.find_to_withdraw("title") is none
+
+  (outcome, stage) = each((itself(), Stage.left(tokyo(1))), (Outcome.blank, Stage.withdrawn(none)))
+  outbox.note_outcome(tokyo(1), outcome)
+  expect outbox.entries[0].stage == stage and outbox.due_in_order() == [1]
+}
+
 type Name = title | help | menu
-type Move = add(List<Name>) | make(u8) | settle(u8, as_blank: Bool)
+
+type Move =
+  | add(List<Name>)
+  | make(u8)
+  | settle(u8, as_blank: Bool)
+  | withdraw(Name, is_proposed: Bool)
 
 // The model is just the edits that are in the outbox, each with the making that it's waiting on.
-data Kept { place: Size, content: Edit, pending: EditId? = none }
+data Kept { place: Size, content: Edit, pending: EditId? = none, is_wanted: Bool = true }
 
 test "an edit is due when it isn't under way, and no earlier one in the outbox conflicts" (
   moves: List<Move>,
@@ -72,7 +104,23 @@ test "an edit is due when it isn't under way, and no earlier one in the outbox c
         id = tokyo(max(makings - choice % 4, 0))
         outbox.note_outcome(id, if as_blank { :blank } else { itself() })
         if model.find_where(kept => kept.pending == id) is some(at) {
-          if as_blank { model[at].pending = none } else { _ = model.remove(at) }
+          if as_blank and model[at].is_wanted {
+            model[at].pending = none
+          } else {
+            _ = model.remove(at)
+          }
+        }
+      }
+      :withdraw(name, is_proposed) => {
+        found = outbox.find_to_withdraw(name.name)
+        last = model.find_last_where(kept => kept.content.keys.has(name.name))
+        if last is some(at) and model[at].is_wanted {
+          expect found == model[at].place
+          outbox.withdraw(model[at].place, is_proposed)
+          model[at].is_wanted = false
+          if model[at].pending is none or not is_proposed { _ = model.remove(at) }
+        } else {
+          expect found is none
         }
       }
     }
@@ -84,6 +132,6 @@ test "an edit is due when it isn't under way, and no earlier one in the outbox c
     }
 
     expect outbox.due_in_order() == due
-    expect outbox.entries.count(entry => entry.stage is not :left(_)) == model.size
+    expect outbox.entries.count(entry => entry.stage.is_in_outbox()) == model.size
   }
 }

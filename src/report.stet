@@ -79,8 +79,8 @@ fn outbox_rows(done: Simulation) -> List<List<Text>> {
     for entry in done.outbox(office).entries {
       stage: Text = match entry.stage {
         :held => "held"
-        :made(id) | :blanked(id) => "made as {id}"
-        :left(_) => continue
+        :made(id) | :blanked(id) | :withdrawing(id) => "made as {id}"
+        :left(_) | :withdrawn(_) => continue
       }
 
       action = script.write_action(:make(office, entry.typed.content))

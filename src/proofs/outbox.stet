@@ -8,7 +8,16 @@ pub spec fn Entry.conflicts_with(self, other: Entry) -> Bool {
 // No earlier edit that's still in the outbox names one of this entry's strings.
 pub spec fn is_free(entries: [Entry], at: Int) -> Bool {
   0 <= at < entries.size and every earlier in 0..at {
-    if entries[earlier].conflicts_with(entries[at]) { entries[earlier].stage is :left(_) }
+    if entries[earlier].conflicts_with(entries[at]) { not entries[earlier].stage.is_in_outbox() }
+  }
+}
+
+pub spec fn Stage.after_outcome(self, id: EditId, outcome: Outcome) -> Stage {
+  match outcome {
+    :itself(_) if self == :made(id) or self == :withdrawing(id) => :left(id)
+    :blank if self == :made(id) => :blanked(id)
+    :blank if self == :withdrawing(id) => :withdrawn(none)
+    else => self
   }
 }
 
@@ -28,7 +37,7 @@ pub spec fn Outbox.keeps_other_stages(self, before: Outbox, changed: Int) -> Boo
 // The entry is still in the outbox, and names this string.
 pub spec fn is_queued(entries: [Entry], at: Int, key: Text) -> Bool {
   0 <= at < entries.size
-    and entries[at].stage is not :left(_)
+    and entries[at].stage.is_in_outbox()
     and entries[at].typed.content.keys.has(key)
 }
 
@@ -55,7 +64,7 @@ spec fn are_linked(entries: [Entry], last_to_name: Links) -> Bool {
           is_last_before(entries, at, key, entries[at].blockers.get(key))
             and is_first_after(entries, at, key, entries[at].followers.get(key))
         } else {
-          entries[at].stage is :left(_) or not entries[at].blockers.has(key)
+          not entries[at].stage.is_in_outbox() or not entries[at].blockers.has(key)
         }
       }
   }
