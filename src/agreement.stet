@@ -50,6 +50,8 @@ type Attempt =
 pub type Agreement {
   pub readonly me: Office,
   pub readonly author: Office,
+  // Whether this office, as the author, has proposed the edit as itself.
+  pub readonly has_opened: Bool = false,
   pub readonly promised: Ballot = 0,
   vote: Vote? = none,
   pub readonly outcome: Outcome? = none,
@@ -74,6 +76,7 @@ pub fn Agreement.open(edit self, take proposal: Proposal) -> Send? {
 
   @offers = proof_only(@offers + [proposal])
   if @me != @author or @promised > 0 or @vote is not none or @outcome is not none { return none }
+  @has_opened = true
   @propose(:itself(Frozen.of(proposal)))
 }
 

@@ -83,3 +83,9 @@ pub fn Cluster.crash(edit self, office: Office) {
   proof agreements_stay_sound(old @nodes, @nodes, @sent, office, none, [])
   proof asking_is_safe(old @nodes, @nodes, @made, @sent, office, [])
 }
+
+pub fn Cluster.give_up(edit self, id: EditId) {
+  claim @sent == old @sent and @follows(old self)
+
+  @nodes[Int(id.author)].give_up(id)
+}

@@ -110,6 +110,15 @@ pub fn Node.make(edit self, content: Edit, time: Int) -> List<Envelope> {
   @to_others(:gather(id, content))
 }
 
+// Whether this office has asked for votes on an edit of its own, which may then be settled as
+// itself without its knowing.
+pub fn Node.has_proposed(self, id: EditId) -> Bool {
+  @agreements.get(id) is some(state) and state.has_opened
+}
+
+// Drops the draft of an edit that it hasn't proposed, so that a takeover will make it a blank.
+pub fn Node.give_up(edit self, id: EditId) { _ = @drafts.swap_remove(id) }
+
 pub fn Node.receive(edit self, from: Office, message: Message) -> List<Envelope> {
   claim @has_heard(old self, from, message) and @may_send(result)
   claim @has_handled(old self, from, message, result)

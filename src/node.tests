@@ -138,6 +138,36 @@ test "an edit that's taken over keeps the time that its author gave it" {
   for node in studio.nodes[1..] { expect node.schedule.committed[lisbon(1)].time == 7 }
 }
 
+test "an edit that's given up becomes a blank, though the answers were on their way" {
+  var studio = Studio {}
+  studio.make(:tokyo, append("title", "a"))
+  studio.make(:tokyo, append("title", "b"))
+  studio.deliver_where(envelope => envelope.to != :tokyo)
+  expect not studio.nodes[2].has_proposed(tokyo(1))
+  studio.nodes[2].give_up(tokyo(1))
+  studio.wait(Office.all)
+  for node in studio.nodes {
+    expect node.outcome(tokyo(1)) == :blank and node.catalog.texts.get("title") == "b"
+  }
+}
+
+test "an office remembers that it proposed an edit, through a crash and its own takeover" {
+  var studio = Studio {}
+  studio.make(:tokyo, append("title"))
+  studio.deliver_where(envelope => envelope.message is not :agree(_, _))
+  studio.nodes[2].crash()
+  studio.wait([:tokyo])
+  expect studio.nodes[2].has_proposed(tokyo(1))
+}
+
+test "an office that has joined a takeover doesn't propose its edit" {
+  var studio = Studio {}
+  studio.make(:tokyo, append("title"))
+  _ = studio.nodes[2].receive(:lisbon, :agree(tokyo(1), :prepare(3)))
+  studio.deliver_all()
+  expect not studio.nodes[2].has_proposed(tokyo(1))
+}
+
 test "an office on its own settles nothing" {
   var studio = Studio {}
   studio.make(:lisbon, append("title"))
