@@ -49,6 +49,10 @@ fn run(options: Run) -> u8 {
   bytes = io.reader_or_stdin(options.script?.path()).read_all() catch e { return refuse("{e}") }
   text = bytes.utf8() else return refuse("the script isn't UTF-8")
   story = script.parse(text) catch bad { return refuse("line {bad.number}: {bad.problem.message}") }
+  if not options.outbox and story.events.any(event => event.action is :withdraw(_, _)) {
+    return refuse("a script that has withdraw needs --outbox")
+  }
+
   conditions = Conditions {
     seed: options.seed,
     loss: options.loss,

@@ -5,7 +5,7 @@ import ./offices { EditId, Office, spaced }
 import ./overwrites
 import ./quoting { as_key, as_text }
 import ./script
-import ./simulation { Simulation }
+import ./simulation { Simulation, Withdrawal }
 
 // A wider cell sticks out of its column, or one long text would pad every line to its length.
 const max_column_width = 80
@@ -14,6 +14,8 @@ pub fn describe(done: Simulation) -> Text {
   var sections: List<Text> = [
     section("Graph", done.cluster.made.map((id, _) => graph_row(done, id))),
   ]
+  withdrawals = done.withdrawals.map(withdrawal => withdrawal_row(done, withdrawal))
+  if not withdrawals.is_empty() { sections.push(section("Withdrawals", withdrawals)) }
   if not done.refused.is_empty() {
     rows = done.refused.map(event => ["{event.time}", script.write_action(event.action)].list())
     sections.push(section("Never made, as the office was down", rows))
@@ -70,6 +72,12 @@ fn graph_row(done: Simulation, id: EditId) -> List<Text> {
   }
 
   ["{id}", script.write_edit(done.cluster.made[id]), fate]
+}
+
+fn withdrawal_row(done: Simulation, withdrawal: Withdrawal) -> List<Text> {
+  action = script.write_action(:withdraw(withdrawal.office, withdrawal.key))
+  what = done.taken_back(withdrawal).map(content => script.write_edit(content)) else "nothing"
+  ["{withdrawal.time}", action, "took back {what}"]
 }
 
 // The edits that haven't left their outboxes, in script order.

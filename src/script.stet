@@ -12,11 +12,12 @@ pub table Problem | message: Str {
   repeated_string | "this string already has a starting text"
   bad_time        | "expected the word string, or a time in milliseconds"
   bad_office      | "expected an office: lisbon, nairobi or tokyo"
-  bad_action      | "expected set, append, rename, crash, restart, cut or mend after the office"
+  bad_action      | "expected set, append, rename, withdraw, crash, restart, cut or mend"
   bad_write       | "expected a key and one text, in quotes if it has spaces"
   bad_rename      | "expected rename OLD NEW in KEY..."
   empty_term      | "the term to rename is empty"
   repeated_key    | "a rename names the same string twice"
+  bad_withdraw    | "expected one key, in quotes if it has spaces"
   bad_link        | "expected one other office"
   extra_words     | "expected nothing after crash or restart"
 }
@@ -58,6 +59,8 @@ fn parse_action(office: Office, words: [Text]) -> Action {
     ["set" | "append", ..] => fail Problem.bad_write
     ["rename", from, to, "in", _, ..] => :make(office, parse_rename(from, to, words[4..]))
     ["rename", ..] => fail Problem.bad_rename
+    ["withdraw", key] => :withdraw(office, key)
+    ["withdraw", ..] => fail Problem.bad_withdraw
     ["crash"] => :crash(office)
     ["restart"] => :restart(office)
     ["crash" | "restart", ..] => fail Problem.extra_words
@@ -84,6 +87,7 @@ pub fn write(story: Story) -> Text {
 pub fn write_action(action: Action) -> Text {
   match action {
     :make(office, content) => "{office.name} {write_edit(content)}"
+    :withdraw(office, key) => "{office.name} withdraw {as_word(key)}"
     :crash(office) => "{office.name} crash"
     :restart(office) => "{office.name} restart"
     :cut(office, other) => "{office.name} cut {other.name}"

@@ -3,6 +3,7 @@ const every_kind: Str = """
   0 lisbon set title 'My cart'
   5 nairobi append help ''
   5 tokyo rename cart 'shopping bag' in title help
+  9 tokyo withdraw 'help text'
   20 lisbon crash
   30 lisbon restart
   40 nairobi cut tokyo
@@ -35,6 +36,7 @@ test "every key, text and term is written with its escapes" {
     0 tokyo set $'a\\tb' $'it\\'s\\n'
     0 tokyo append $'a\\tb' $'\\r'
     0 tokyo rename $'\\n' $'\\r\\n' in title $'a\\tb'
+    0 tokyo withdraw $'a\\tb'
 
     """
 
@@ -67,6 +69,8 @@ test problem_with {
   "0 tokyo rename cart bag in"       => :bad_rename
   "0 tokyo rename '' bag in title"   => :empty_term
   "0 tokyo rename cart bag in a b a" => :repeated_key
+  "0 tokyo withdraw"                 => :bad_withdraw
+  "0 tokyo withdraw title help"      => :bad_withdraw
   "0 tokyo cut tokyo"                => :bad_link
   "0 tokyo mend"                     => :bad_link
   "0 tokyo crash now"                => :extra_words

@@ -19,6 +19,7 @@ claim every office: Office {
 
 pub type Action =
   | make(Office, Edit)
+  | withdraw(Office, key: Text)
   | crash(Office)
   | restart(Office)
   | cut(Office, Office)
@@ -32,6 +33,9 @@ pub data Story { catalog: Catalog = Catalog {}, events: List<Event> = [] }
 // Only an outbox's makings are steps of their own. With no outbox, an edit is made as it's acted.
 pub type Step = acted(Action) | delivered(Envelope) | made(EditId, Edit)
 
+// `entry` is the edit that it found in the office's outbox, which it may be too late to take back.
+pub data Withdrawal { time: Size, office: Office, key: Text, entry: Size? }
+
 pub type Simulation {
   pub readonly cluster: Cluster,
   pub readonly network: Network,
@@ -40,6 +44,7 @@ pub type Simulation {
   pub readonly down: Set<Office> = Set(),
   // The edits that were never made, because their office was down.
   pub readonly refused: List<Event> = [],
+  pub readonly withdrawals: List<Withdrawal> = [],
   pub readonly now: Int = 0,
   // The offices that would only repeat their requests to nobody, and so aren't ticked.
   paused: Set<Office> = Set(),
@@ -85,6 +90,12 @@ pub fn run<E>(
 pub fn Simulation.node(self, office: Office) -> read Node { @cluster.nodes[Int(office)] }
 
 pub fn Simulation.outbox(self, office: Office) -> read Outbox { @outboxes[Int(office)] }
+
+// The edit that a withdrawal has taken back, if any.
+pub fn Simulation.taken_back(self, withdrawal: Withdrawal) -> Edit? {
+  entry = @outbox(withdrawal.office).entries[try withdrawal.entry]
+  if entry.stage is :withdrawn(_) { entry.typed.content } else { none }
+}
 
 pub fn Simulation.offices_up(self) -> List<Office> {
   Office.all.filter(office => not @down.has(office))
@@ -176,12 +187,17 @@ fn Simulation.make_entry(edit self, office: Office, at: Size) -> EditId {
 fn Simulation.act(edit self, place: Size, event: Event) {
   @now = event.time
   @idle_ticks = 0
-  if event.action is not :make(_, _) { @paused.clear() }
+  if event.action is :crash(_) | :restart(_) | :cut(_, _) | :mend(_, _) { @paused.clear() }
   match event.action {
     :make(office, content) if @uses_outbox =>
       @outboxes[Int(office)].add(Typed { place, time: event.time, content })
     :make(office, _) if @down.has(office) => @refused.push(event)
     :make(office, content) => @send(@cluster.make(office, content, event.time))
+    :withdraw(office, key) => {
+      entry = @outbox(office).find_to_withdraw(key)
+      if entry is some(at) { @withdraw(office, at) }
+      @withdrawals.push(Withdrawal { time: event.time, office, key, entry })
+    }
     :crash(office) => {
       @down.add(office)
       @cluster.crash(office)
@@ -190,6 +206,17 @@ fn Simulation.act(edit self, place: Size, event: Event) {
     :cut(a, b) => @network.cut(a, b)
     :mend(a, b) => @network.mend(a, b)
   }
+}
+
+fn Simulation.withdraw(edit self, office: Office, at: Size) {
+  stage = copy @outbox(office).entries[at].stage
+  is_proposed = stage is :made(id) and @node(office).has_proposed(id)
+  if stage is :made(id) and not is_proposed {
+    @cluster.give_up(id)
+    @paused.swap_remove(office)  // It now has a takeover to start.
+  }
+
+  @outboxes[Int(office)].withdraw(at, is_proposed)
 }
 
 fn Simulation.send(edit self, envelopes: [Envelope]) {

@@ -407,7 +407,7 @@ test "a majority finishes, though an office never comes back or a link stays cut
   lasting = mended(story).events.filter(event => match event.action {
     :restart(which) => not outage.has(:crash(which))
     :mend(a, b) => not outage.has(:cut(a, b)) and not outage.has(:cut(b, a))
-    :make(_, _) | :crash(_) | :cut(_, _) => true
+    :make(_, _) | :withdraw(_, _) | :crash(_) | :cut(_, _) => true
   })
 
   events = lasting + outage.map(action => Event { time, action })
