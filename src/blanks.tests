@@ -19,7 +19,7 @@ fn Silence.end(edit self, now: Int) {
 
 pub type Onlooker {
   silences: Map<(Office, EditId), Silence> = Map(),
-  // The edits whose author has crashed since making them.
+  // The edits whose author has crashed since making them, or given them up for a withdrawal.
   orphans: Set<EditId> = Set(),
   taken_over: Set<EditId> = Set(),
   // The edits that a second office has voted for as their author proposed them.
@@ -31,6 +31,11 @@ pub fn Onlooker.new() -> Onlooker { Onlooker {} }
 pub fn Onlooker.see(edit self, now: Simulation, step: Step) {
   for id, _ in now.cluster.made {
     if step == :acted(:crash(id.author)) { @orphans.add(id) }
+    if step is :acted(:withdraw(office, _))
+        and now.outbox(office).entries.any(entry => entry.stage == :withdrawn(id)) {
+      @orphans.add(id)
+    }
+
     for office in Office.all {
       if id.number <= now.node(office).known[Int(id.author)] {
         _ = @silences.get_or_insert((office, id), Silence { since: now.now })

@@ -3,11 +3,37 @@ import ./edits { Edit, conflict }
 import ./offices { EditId, Office }
 import ./simulation { Simulation, Step }
 
+// How far a making has got, going by the messages that have reached its author.
+type Progress = gathering | proposed | stopped
+
 // An edit of the script, and each time that it has been made.
-data Slip { office: Office, content: Edit, makings: List<EditId> = [] }
+data Slip {
+  office: Office,
+  content: Edit,
+  makings: List<EditId> = [],
+  progress: Progress = :stopped,
+  is_wanted: Bool = true,
+}
+
+fn Slip.has_only_blanks(self, now: Simulation) -> Bool {
+  @makings.all(id => now.node(@office).outcome(id) == :blank)
+}
+
+fn Slip.is_taken_back(self, now: Simulation) -> Bool {
+  not @is_wanted and (@progress is not :proposed or @has_only_blanks(now))
+}
 
 fn Slip.has_left(self, now: Simulation) -> Bool {
-  @makings.any(id => now.node(@office).outcome(id) is some(:itself(_)))
+  @is_taken_back(now) or @makings.any(id => now.node(@office).outcome(id) is some(:itself(_)))
+}
+
+fn Slip.follow(edit self, step: Step) {
+  if @progress is not :gathering or not @is_wanted { return }
+  if step == :acted(:crash(@office)) { @progress = :stopped }
+  if step is :delivered(envelope) and envelope.to == @office {
+    if envelope.message is :conflicts(id, _) and @makings.last() == id { @progress = :proposed }
+    if envelope.message is :agree(id, _) and @makings.last() == id { @progress = :stopped }
+  }
 }
 
 fn Slip.is_tied_to(self, other: Slip) -> Bool {
@@ -19,6 +45,8 @@ pub type Clerk {
   // The slips that the last event or message freed, which have to be made before any other step.
   owed: List<Size> = [],
   owed_at: Int = 0,
+  // The slip that each withdrawal found.
+  withdrawals: List<Size?> = [],
 }
 
 pub fn Clerk.new() -> Clerk { Clerk {} }
@@ -29,25 +57,42 @@ pub fn Clerk.see(edit self, now: Simulation, step: Step) {
     edit slip = @slips[@owed.remove(0)]
     expect id.author == slip.office and content == slip.content and now.cluster.made[id] == content
     slip.makings.push(id)
+    slip.progress = :gathering
     return
   }
 
   expect @owed.is_empty()
   if step is :acted(:make(office, content)) { @slips.push(Slip { office, content }) }
+  if step is :acted(:withdraw(office, key)) { @withdraw(now, office, key) }
+  for edit slip in @slips { slip.follow(step) }
   @owed_at = now.now
   for at in 0..@slips.size {
     if @is_due(now, at) { @owed.push(at) }
   }
 }
 
+fn Clerk.withdraw(edit self, now: Simulation, office: Office, key: Text) {
+  last = @slips.find_last_where(
+    slip => slip.office == office and slip.content.keys.has(key) and not slip.has_left(now)
+  )
+
+  if last is some(at) and @slips[at].is_wanted {
+    @slips[at].is_wanted = false
+    @withdrawals.push(at)
+  } else {
+    @withdrawals.push(none)
+  }
+}
+
 fn Clerk.is_due(self, now: Simulation, at: Size) -> Bool {
   slip = @slips[at]
   not now.down.has(slip.office)
-    and slip.makings.all(id => now.node(slip.office).outcome(id) == :blank)
+    and slip.is_wanted
+    and slip.has_only_blanks(now)
     and @slips[..at].all(earlier => not earlier.is_tied_to(slip) or earlier.has_left(now))
 }
 
-// Rules 9 to 11. An office never unruns an edit, so its last order shows all that it did.
+// Rules 9 to 13. An office never unruns an edit, so its last order shows all that it did.
 pub fn Clerk.expect_no_harm(self, done: Simulation) {
   expect @owed.is_empty() and @slips.sum(slip => slip.makings.size) == done.cluster.made.size
   for node in done.cluster.nodes {
@@ -55,14 +100,27 @@ pub fn Clerk.expect_no_harm(self, done: Simulation) {
     for at, slip in @slips {
       expect order.count(id => slip.makings.has(id)) <= 1
       turn = order.find_where(id => slip.makings.has(id)) else continue
+      expect not slip.is_taken_back(done)
       for earlier in @slips[..at] {
-        if earlier.is_tied_to(slip) { expect order[..turn].any(id => earlier.makings.has(id)) }
+        if earlier.is_tied_to(slip) and not earlier.is_taken_back(done) {
+          expect order[..turn].any(id => earlier.makings.has(id))
+        }
       }
     }
   }
 
+  expect done.withdrawals.size == @withdrawals.size
+  for row, found in @withdrawals {
+    expect done.taken_back(done.withdrawals[row])
+      == if found is some(at) and @slips[at].is_taken_back(done) {
+        @slips[at].content
+      } else {
+        none
+      }
+  }
+
   for office in Office.all {
-    kept = done.outbox(office).entries.filter(entry => entry.stage is not :left(_))
+    kept = done.outbox(office).entries.filter(entry => entry.stage.is_in_outbox())
     expect kept.map(entry => entry.typed.content)
       == @slips
         .filter(slip => slip.office == office and not slip.has_left(done))

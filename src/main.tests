@@ -1055,3 +1055,82 @@ test "withdraw needs an outbox, and just one key" with scenarios {
       == refusal("line 2: expected one key, in quotes if it has spaces")
   })
 }
+
+test "a withdrawal is in time until the edit is proposed, and then changes nothing" with scenarios {
+  command = "run --outbox --max-delay 1"
+  story = "100 tokyo set title Oops\n"
+  time = each(100..=105)
+  with_tool(() => {
+    printed = run_command(command, input: "{story}{time} tokyo withdraw title").stdout
+    start = "Withdrawals\n  {time}  tokyo withdraw title  took back"
+    if time <= 102 {
+      expect printed
+        == "Graph\n  T1  set title Oops  became a blank\n\n{start} set title Oops\n"
+          + "\nlisbon\n  Ran: T1\n\nnairobi\n  Ran: T1\n\ntokyo\n  Ran: T1\n"
+    } else {
+      plain = run_command(command, input: story).stdout
+      expect printed == plain.replace("lisbon\n", "{start} nothing\n\nlisbon\n")
+    }
+  })
+}
+
+// Tokyo proposes at 102, and the others vote at 103. It can't tell the two cuts apart.
+test "a proposed edit is taken back just if it becomes a blank" with scenarios {
+  (cut, fate, taken, texts) =
+    each((103, "became a blank", "set title Oops", 0), (104, "depends on nothing", "nothing", 3))
+
+  story = """
+    100 tokyo set title Oops
+    {cut} tokyo cut lisbon
+    {cut} tokyo cut nairobi
+    {each("", "200 tokyo crash")}
+    500 tokyo withdraw title
+    600 tokyo withdraw title
+    900 tokyo restart
+    1000 tokyo mend lisbon
+    1000 tokyo mend nairobi
+    """
+
+  with_tool(() => {
+    result = run_command("run --outbox --max-delay 1", input: story)
+    expect result.exit_code == 0 and result.stdout.count(`"Oops"`) == texts
+    expect section_of(result.stdout, "Graph") == ["  T1  set title Oops  {fate}"]
+    expect section_of(result.stdout, "Still in the outbox") is none
+    expect section_of(result.stdout, "Withdrawals") == [
+      "  500  tokyo withdraw title  took back {taken}",
+      "  600  tokyo withdraw title  took back nothing",
+    ]
+  })
+}
+
+test "a proposed edit that's never settled stays in the outbox" with scenarios {
+  story = """
+    100 tokyo set title Oops
+    103 lisbon crash
+    103 nairobi crash
+    500 tokyo withdraw title
+    """
+
+  expected = """
+    Graph
+      T1  set title Oops  not settled
+
+    Withdrawals
+      500  tokyo withdraw title  took back nothing
+
+    Still in the outbox
+      100  tokyo set title Oops  made as T1
+
+    lisbon (down)
+      Not settled: T1
+
+    nairobi (down)
+      Not settled: T1
+
+    tokyo
+      Not settled: T1
+
+    """
+
+  expect_printed("run --outbox --max-delay 1", story, expected)
+}

@@ -100,6 +100,19 @@ test "an office that's alone takes over what it hears of, even after its ticks h
   expect node.tick().any(sent => sent.message == :agree(lisbon(1), :prepare(5)))
 }
 
+test "an office that's alone takes over a making that it gives up after its ticks have paused" {
+  events: List<(Size, Action)> = [
+    (0, :crash(:lisbon)),
+    (0, :crash(:nairobi)),
+    (0, :make(:tokyo, append("title"))),
+    (9000, :withdraw(:tokyo, "title")),
+  ]
+
+  var node = copy play(events, uses_outbox: true).node(:tokyo)
+  _ = node.tick()
+  expect node.tick().any(sent => sent.message == :agree(tokyo(1), :prepare(5)))
+}
+
 // Lisbon is alone with an abandoned edit, and crashes just after each time that it takes it over.
 // Then Nairobi comes back, whose ballots are too low for Lisbon to answer.
 test "a majority settles an edit, however often it has been taken over" {
@@ -181,6 +194,7 @@ type Name = title | help | menu
 type Move =
   | write(Office, Name)
   | rename(Office, Name, Name)
+  | withdraw(Office, Name)
   | crash(Office)
   | restart(Office)
   | cut(Office, Office)
@@ -189,8 +203,9 @@ type Move =
 type Moves = List<(u8, Move)> where it.size <= 24
 type Loss = Int where 0 <= it <= 60
 
-// Every edit leaves a mark of its own, so the text shows the order in which they ran.
-fn story_of(moves: Moves) -> Story {
+// Every edit leaves a mark of its own, so the text shows the order in which they ran. With no
+// outbox, the command would refuse a withdrawal.
+fn story_of(moves: Moves, uses_outbox: Bool = false) -> Story {
   var events = List<Event>(), time: Size = 0
   for at, (pause, move) in moves {
     time += pause
@@ -198,6 +213,8 @@ fn story_of(moves: Moves) -> Story {
       :write(office, name) => :make(office, append(name.name, "<{at}>"))
       :rename(office, a, b) =>
         :make(office, Edit { keys: [a.name, b.name], change: :rename(">", ",{at}>") })
+      :withdraw(office, name) if uses_outbox => :withdraw(office, name.name)
+      :withdraw(_, _) => continue
       :crash(office) => :crash(office)
       :restart(office) => :restart(office)
       :cut(a, b) => :cut(a, b)
@@ -333,9 +350,9 @@ test "the rules hold in any story, on any network" (
   loss: Loss,
   duplicates: network.Percent,
 ) {
-  expect_rules_at_the_end(
-    watched(mended(story_of(moves)), seed, loss, duplicates, each(false, true))
-  )
+  uses_outbox = each(false, true)
+  story = mended(story_of(moves, uses_outbox))
+  expect_rules_at_the_end(watched(story, seed, loss, duplicates, uses_outbox))
 }
 
 // Long cycles need a crowd of edits, and the offices' numbers drift apart as they make them.
@@ -400,9 +417,12 @@ test "a majority finishes, though an office never comes back or a link stays cut
   loss: Loss,
   duplicates: network.Percent,
 ) {
+  uses_outbox = each(false, true)
+  story = story_of(moves, uses_outbox)
+
   // The outage begins at one of the story's events, or just after it, and is never undone.
-  story = story_of(moves)
-  time = if moves.is_empty() { 0 } else { story.events[start % moves.size].time + start }
+  count = story.events.size
+  time = if count == 0 { 0 } else { story.events[start % count].time + start }
   outage = each(Outage.all).actions(office)
   lasting = mended(story).events.filter(event => match event.action {
     :restart(which) => not outage.has(:crash(which))
@@ -411,7 +431,7 @@ test "a majority finishes, though an office never comes back or a link stays cut
   })
 
   events = lasting + outage.map(action => Event { time, action })
-  expect_the_rest_finished(watched(Story { events }, seed, loss, duplicates, each(false, true)))
+  expect_the_rest_finished(watched(Story { events }, seed, loss, duplicates, uses_outbox))
 }
 
 test "whoever can reach a majority finishes, however a story ends" (
@@ -420,7 +440,28 @@ test "whoever can reach a majority finishes, however a story ends" (
   loss: Loss,
   duplicates: network.Percent,
 ) {
-  expect_the_rest_finished(watched(story_of(moves), seed, loss, duplicates, each(false, true)))
+  uses_outbox = each(false, true)
+  story = story_of(moves, uses_outbox)
+  expect_the_rest_finished(watched(story, seed, loss, duplicates, uses_outbox))
+}
+
+// Each comes soon after an edit, so that they meet edits at every stage.
+test "in a crowd of withdrawals, none that's reported takes effect, and no other edit is lost" {
+  seed = each(1..=4)
+  var story =
+    invention.invent(invention.Recipe { seed, edits: 60, strings: 12, crashes: 2, cuts: 4 })
+  var rng = random.new(seed)
+  for event in copy story.events {
+    :make(office, content) = event.action else continue
+    for _ in 0..rng.below(3) {
+      time = event.time + rng.between(0, 400)
+      story.events.push(Event { time, action: :withdraw(office, content.keys[0]) })
+    }
+  }
+
+  done = watched(story, seed, loss: each(0, 50), duplicates: 10, uses_outbox: true)
+  expect done.withdrawals.any(withdrawal => done.taken_back(withdrawal) is not none)
+  expect_the_rest_finished(done)
 }
 
 test "the offices on either side of a cut link hear of each other's edits through the third" {
