@@ -211,11 +211,7 @@ fn Simulation.act(edit self, place: Size, event: Event) {
 fn Simulation.withdraw(edit self, office: Office, at: Size) {
   stage = copy @outbox(office).entries[at].stage
   is_proposed = stage is :made(id) and @node(office).has_proposed(id)
-  if stage is :made(id) and not is_proposed {
-    @cluster.give_up(id)
-    @paused.swap_remove(office)  // It now has a takeover to start.
-  }
-
+  if stage is :made(id) and not is_proposed { @cluster.give_up(id) }
   @outboxes[Int(office)].withdraw(at, is_proposed)
 }
 

@@ -100,7 +100,7 @@ test "an office that's alone takes over what it hears of, even after its ticks h
   expect node.tick().any(sent => sent.message == :agree(lisbon(1), :prepare(5)))
 }
 
-test "an office that's alone takes over a making that it gives up after its ticks have paused" {
+test "a making that's given up while its office's ticks are paused becomes a blank later" {
   events: List<(Size, Action)> = [
     (0, :crash(:lisbon)),
     (0, :crash(:nairobi)),
@@ -108,9 +108,9 @@ test "an office that's alone takes over a making that it gives up after its tick
     (9000, :withdraw(:tokyo, "title")),
   ]
 
-  var node = copy play(events, uses_outbox: true).node(:tokyo)
-  _ = node.tick()
-  expect node.tick().any(sent => sent.message == :agree(tokyo(1), :prepare(5)))
+  expect play(events, uses_outbox: true).now == 9000
+  done = play(events + [(20_000, :restart(:lisbon))], uses_outbox: true)
+  expect done.offices_up().all(office => done.node(office).outcome(tokyo(1)) == :blank)
 }
 
 // Lisbon is alone with an abandoned edit, and crashes just after each time that it takes it over.

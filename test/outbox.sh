@@ -38,3 +38,31 @@ play 'outages at every office' 100000 0 '--loss 10 --duplicates 10'
 # Most edits become blanks at least once.
 "$PROGRAM" invent --edits 1000 --strings 20 --crashes 5 > story
 play 'heavy loss' 1000 0 '--loss 85'
+
+# Takes how many withdrawals of the last run have to have taken an edit back.
+taken_back() {
+  taken=$(grep '  took back ' out | grep -vc 'took back nothing$' || true)
+  test "$taken" = "$1" || { echo "took back $taken, and not $1"; exit 1; }
+}
+
+held 'for (i = 0; i < 100000; i++) { print 1, "tokyo set s", i; print 2, "tokyo withdraw s" }
+  for (i = 0; i < 100000; i++) print 3, "tokyo withdraw s"'
+play 'one string, taken back to nothing and beyond' 0 0
+taken_back 100000
+
+held 'for (i = 0; i < 100000; i++) print 1, "tokyo rename a b in shared s" i
+  for (i = 1; i < 99999; i++) print 2, "tokyo withdraw s" i'
+play 'renames taken from the middle of a queue' 2 0
+taken_back 99998
+
+held 'for (i = 0; i < 100000; i++) print 1, "tokyo set s" i, "a"
+  for (i = 0; i < 100000; i++) print 1000000, "tokyo withdraw s" i'
+play 'makings that are given up' 0 0
+taken_back 100000
+test "$(grep -c '  became a blank$' out)" -eq 100000
+
+printf '%s\n' '0 tokyo cut lisbon' '0 tokyo cut nairobi' '100000000 tokyo mend lisbon' > story
+awk 'BEGIN { for (i = 0; i < 100000; i++) {
+  print i * 1000, "tokyo set s" i, "a"; print i * 1000 + 500, "tokyo withdraw s" i } }' >> story
+play 'makings that are given up one by one, while cut off' 0 0
+taken_back 100000
