@@ -56,13 +56,15 @@ pub type Agreement {
   vote: Vote? = none,
   pub readonly outcome: Outcome? = none,
   attempt: Attempt = :idle,
-  // Every vote that this office has cast, and all that it has been asked to open with.
+  // Every vote that this office has cast, and all that it has opened with.
   pub readonly votes: ProofOnly<List<Vote>> = proof_only([]),
   pub readonly offers: ProofOnly<List<Proposal>> = proof_only([]),
 }
   // It holds its latest vote, which is in no higher ballot than it has promised.
   claim every cast in @votes { cast.ballot <= ballot_of(@vote) }
   claim if @vote is some(cast) { cast.ballot <= @promised and @votes.has(cast) }
+
+  claim @has_opened or @offers.is_empty()
 
   // It asks only for votes that it has cast itself.
   claim if @attempt is :proposing(_, outcome) { @votes.has(Vote { ballot: @promised, outcome }) }
@@ -72,11 +74,12 @@ pub fn Agreement.new(me: Office, author: Office) -> Agreement { Agreement { me, 
 // Proposes the edit as itself. Only its author may, just once, and only until it's taken over.
 pub fn Agreement.open(edit self, take proposal: Proposal) -> Send? {
   claim @is_step_from(old self, none) and @may_send(result)
-  claim @offers == old @offers + [old proposal] and @outcome == old @outcome
+  claim @offers == if result is none { old @offers } else { old @offers + [old proposal] }
+  claim @outcome == old @outcome
 
-  @offers = proof_only(@offers + [proposal])
   if @me != @author or @promised > 0 or @vote is not none or @outcome is not none { return none }
   @has_opened = true
+  @offers = proof_only(@offers + [proposal])
   @propose(:itself(Frozen.of(proposal)))
 }
 

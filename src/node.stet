@@ -39,6 +39,8 @@ pub type Node {
   drafts: Map<EditId, Draft> = Map(),
   // The last state of each draft that there has been.
   pub readonly drafted: ProofOnly<SpecMap<EditId, Draft>> = proof_only(SpecMap()),
+  // The drafts that it has given up for a withdrawal.
+  pub readonly given_up: ProofOnly<List<EditId>> = proof_only([]),
   // There's one for each known edit.
   agreements: Map<EditId, Agreement> = Map(),
   // The known edits that aren't settled here, each with the ticks since there was news of it.
@@ -71,6 +73,11 @@ pub type Node {
   // It proposes only its own edits, each with just the list that it gathered from a majority.
   claim every id: EditId {
     every offer in @agreement(id).offers { @has_gathered(id, offer) and not @drafts.has(id) }
+  }
+
+  // It never proposes one that it has given up.
+  claim every id in @given_up {
+    @drafted.has(id) and not @drafts.has(id) and @agreement(id).offers.is_empty()
   }
 
   claim every id, draft in @drafts { identical(@drafted.get(id), draft) }
@@ -117,7 +124,15 @@ pub fn Node.has_proposed(self, id: EditId) -> Bool {
 }
 
 // Drops the draft of an edit that it hasn't proposed, so that a takeover will make it a blank.
-pub fn Node.give_up(edit self, id: EditId) { _ = @drafts.swap_remove(id) }
+pub fn Node.give_up(edit self, id: EditId) {
+  proved require @drafted.has(id) and not @has_proposed(id)
+
+  claim identical(self, Node { ..old self, drafts: @drafts, given_up: @given_up })
+  claim @given_up == old @given_up + [id] and @has_moved_on(old self)
+
+  _ = @drafts.swap_remove(id)
+  @given_up = proof_only(@given_up + [id])
+}
 
 pub fn Node.receive(edit self, from: Office, message: Message) -> List<Envelope> {
   claim @has_heard(old self, from, message) and @may_send(result)

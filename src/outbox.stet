@@ -33,6 +33,10 @@ pub data Entry {
 pub type Links = Map<Text, Size>
 
 fn set_link(edit links: Links, key: Text, to: Size?) {
+  claim every other: Text {
+    links.get(other) == if other == key { to } else { (old links).get(other) }
+  }
+
   if to is some(at) { links[key] = at } else { _ = links.swap_remove(key) }
 }
 
@@ -88,15 +92,33 @@ pub fn Outbox.add(edit self, typed: Typed) {
   at = @entries.size
   keys = typed.content.keys
   var blockers: Links = Map()
-  for key in keys {
+  for done, key in keys {
+    invariant every other: Text {
+      blockers.get(other) == if keys[..done].has(other) { @last_to_name.get(other) } else { none }
+    }
+
+    invariant @entries.size == at and every other in 0..at {
+      @entries[other].is_joined((old @entries)[other], other, at, blockers)
+    }
+
     last = @last_to_name.get(key) else continue
     blockers[key] = last
     @entries[last].followers[key] = at
   }
 
-  for key in keys { @last_to_name[key] = at }
+  for done, key in keys {
+    invariant every other: Text {
+      @last_to_name.get(other)
+        == if keys[..done].has(other) { at } else { (old @last_to_name).get(other) }
+    }
+
+    @last_to_name[key] = at
+  }
+
   if blockers.is_empty() { @due.add(at) }
   @entries.push(Entry { typed, blockers })
+  proof adding_is_safe(old self, @entries, @last_to_name)
+  proof free_means_unblocked(@entries, @last_to_name)
 }
 
 pub fn Outbox.due_in_order(self) -> List<Size> {
@@ -149,12 +171,28 @@ pub fn Outbox.note_outcome(edit self, id: EditId, outcome: Outcome) {
 // The entry that withdrawing this key is about: the last in the outbox to name it, unless an
 // earlier withdrawal is waiting for that one.
 pub fn Outbox.find_to_withdraw(self, key: Text) -> Size? {
+  claim every at: Size {
+    (result == at)
+      == (is_last_to_name(@entries, at, key) and @entries[at].stage is not :withdrawing(_))
+  }
+
   at = try @last_to_name.get(key)
   if @entries[at].stage is :withdrawing(_) { none } else { at }
 }
 
 // Takes an entry back. If its making is proposed, that has to wait for the outcome.
 pub fn Outbox.withdraw(edit self, at: Size, is_proposed: Bool) {
+  proved require @can_withdraw(at)
+
+  claim @keeps_edits(old self) and @keeps_other_stages(old self, at)
+  claim identical(@origins, old @origins) and @entries.size == (old @entries).size
+  claim @entries[at].stage
+    == if (old @entries)[at].stage is :made(id) {
+      if is_proposed { :withdrawing(id) } else { :withdrawn(id) }
+    } else {
+      :withdrawn(none)
+    }
+
   match copy @entries[at].stage {
     :made(id) if is_proposed => @entries[at].stage = :withdrawing(id)
     :made(id) => @remove(at, :withdrawn(id))
@@ -164,10 +202,26 @@ pub fn Outbox.withdraw(edit self, at: Size, is_proposed: Bool) {
 
 // Takes an entry out of each of its queues, and frees those that nothing else holds.
 fn Outbox.remove(edit self, at: Size, stage: Stage) {
+  proved require at < @entries.size and @entries[at].stage.may_end_as(stage)
+
+  claim @keeps_edits(old self) and @keeps_other_stages(old self, at) and @entries[at].stage == stage
+  claim identical(@origins, old @origins) and @entries.size == (old @entries).size
+
+  proof free_means_unblocked(@entries, @last_to_name)
   @entries[at].stage = stage
   @due.swap_remove(at)
   gone = copy @entries[at]
-  for key in gone.typed.content.keys {
+  keys = gone.typed.content.keys
+  for done, key in keys {
+    invariant is_unlinked(old self, @entries, @last_to_name, at, keys[..done])
+    invariant @entries[at].stage == stage
+    invariant every other: Size {
+      @due.has(other)
+        == (other < @entries.size
+          and @entries[other].blockers.is_empty()
+          and @entries[other].stage is :held | :blanked(_))
+    }
+
     blocker = gone.blockers.get(key)
     follower = gone.followers.get(key)
     if blocker is some(earlier) { set_link(edit @entries[earlier].followers, key, follower) }
@@ -178,4 +232,7 @@ fn Outbox.remove(edit self, at: Size, stage: Stage) {
       set_link(edit @last_to_name, key, blocker)
     }
   }
+
+  proof leaving_is_safe(old self, @entries, @last_to_name, at)
+  proof free_means_unblocked(@entries, @last_to_name)
 }

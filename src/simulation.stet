@@ -209,6 +209,8 @@ fn Simulation.act(edit self, place: Size, event: Event) {
 }
 
 fn Simulation.withdraw(edit self, office: Office, at: Size) {
+  proved require @outbox(office).can_withdraw(at)
+
   stage = copy @outbox(office).entries[at].stage
   is_proposed = stage is :made(id) and @node(office).has_proposed(id)
   if stage is :made(id) and not is_proposed { @cluster.give_up(id) }

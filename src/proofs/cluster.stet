@@ -76,6 +76,15 @@ pub proof fn blanks_have_cause(cluster: Cluster, office: Office, id: EditId) {
   agreement.blanks_have_cause(council(cluster.nodes, id), office)
 }
 
+// Rule 12. No office ever settles as itself an edit that its author has given up.
+pub proof fn given_up_edits_are_blanks(cluster: Cluster, office: Office, id: EditId) {
+  require cluster.has_given_up(id)
+
+  claim cluster.nodes[Int(office)].agreement(id).outcome is not some(:itself(_))
+
+  agreement.nothing_is_made_up(council(cluster.nodes, id), office)
+}
+
 // Rule 3. Nothing runs until all that it depends on, along a path of any length, is settled there.
 pub proof fn nothing_runs_early(office: Node, path: [EditId]) {
   require path.size > 0 and office.schedule.ran.has(path[0])
@@ -283,14 +292,20 @@ pub proof fn steps_join(first: Cluster, second: Cluster, third: Cluster) {
   claim third.follows(first)
 }
 
-// Each edit that had been made keeps its time, and each that had been settled stays so.
+// Each edit that had been made keeps its time, and each that had been settled or given up stays so.
 pub spec fn Cluster.follows(self, before: Cluster) -> Bool {
   every id: EditId {
-    (before.time_of(id) is none or @time_of(id) == before.time_of(id)) and every office: Office {
-      was = before.nodes[Int(office)].agreement(id).outcome
-      was is none or @nodes[Int(office)].agreement(id).outcome == was
-    }
+    (@has_given_up(id) or not before.has_given_up(id))
+      and (before.time_of(id) is none or @time_of(id) == before.time_of(id))
+      and every office: Office {
+        was = before.nodes[Int(office)].agreement(id).outcome
+        was is none or @nodes[Int(office)].agreement(id).outcome == was
+      }
   }
+}
+
+pub spec fn Cluster.has_given_up(self, id: EditId) -> Bool {
+  @nodes[Int(id.author)].given_up.has(id)
 }
 
 // When the edit's author made it.

@@ -24,7 +24,8 @@ pub proof fn no_edit_takes_effect_twice(
   cluster.offices_agree(now.cluster, b_office, b.author, b)
 }
 
-// Rule 10. An edit that has left its outbox is settled at its own office, just as it was typed.
+// Rule 10. An edit that has left its outbox, and wasn't taken back, is settled at its own office,
+// just as it was typed.
 pub proof fn no_edit_is_dropped(now: Simulation, office: Office, at: Size, id: EditId) {
   require now.outbox(office).entries.get(at) is some(entry) and entry.stage == :left(id)
 
@@ -39,7 +40,8 @@ pub proof fn no_edit_is_dropped(now: Simulation, office: Office, at: Size, id: E
 }
 
 // Rule 11. If an office has run an edit as itself, each conflicting edit before it in its outbox
-// was settled as itself, and ran first there, if the author's clock didn't go back.
+// was taken back, or else was settled as itself and ran first there, if the author's clock didn't
+// go back.
 pub proof fn outbox_edits_run_in_order(
   now: Simulation,
   office: Office,
@@ -51,6 +53,7 @@ pub proof fn outbox_edits_run_in_order(
 
   require kept.origins.get(second) == at and earlier < at
   require kept.entries[earlier].conflicts_with(kept.entries[at])
+  require kept.entries[earlier].stage is not :withdrawn(_)
   require now.node(office).agreement(second).outcome is some(:itself(_))
   require now.node(office).schedule.ran.has(second)
 
@@ -77,6 +80,28 @@ pub proof fn outbox_edits_run_in_order(
   }
 }
 
+// Rule 12. If a withdrawal has taken an edit back, no office has settled any making of that edit as
+// itself. Only those change an office's text.
+pub proof fn what_is_taken_back_has_no_effect(
+  now: Simulation,
+  withdrawal: Withdrawal,
+  making: EditId,
+  office: Office,
+) {
+  require withdrawal.entry is some(at) and now.outbox(withdrawal.office).origins.get(making) == at
+  require now.taken_back(withdrawal) is not none
+
+  claim now.node(office).agreement(making).outcome is not some(:itself(_))
+
+  prove is_backed(now.outbox(withdrawal.office), now.cluster, withdrawal.office)
+
+  if now.cluster.has_given_up(making) {
+    cluster.given_up_edits_are_blanks(now.cluster, office, making)
+  } else {
+    cluster.offices_agree(now.cluster, office, withdrawal.office, making)
+  }
+}
+
 // The rest is the invariant.
 
 // The outbox's makings are ones that its office made, and it has gone only by that office's
@@ -89,8 +114,10 @@ spec fn is_backed(kept: Outbox, offices: Cluster, office: Office) -> Bool {
       and offices.made.get(id) == kept.entries[at].typed.content
       and if stage == :left(id) {
         outcome is some(:itself(_))
+      } else if stage == :withdrawn(id) {
+        offices.has_given_up(id)
       } else {
-        stage == :made(id) or outcome is some(:blank)
+        stage == :made(id) or stage == :withdrawing(id) or outcome is some(:blank)
       }
   }
 }
