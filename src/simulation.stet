@@ -62,6 +62,17 @@ pub type Simulation {
   claim @uses_outbox or every office: Office { @outboxes[Int(office)].entries.is_empty() }
   claim every id, _ in @cluster.made { @outboxes[Int(id.author)].origins.has(id) == @uses_outbox }
 
+  // An edit is taken back only if a withdrawal at its own office found it, and no two find the
+  // same.
+  claim every office: Office { accounts_for(@withdrawals, @outboxes[Int(office)], office) }
+  claim every j in 0..@withdrawals.size {
+    every i in 0..j {
+      if @withdrawals[j].entry is some(at) {
+        not @withdrawals[i].has_found(@withdrawals[j].office, at)
+      }
+    }
+  }
+
 // Runs until the offices that are up have nothing left to do, or are stuck. `watch` is shown each
 // step just after it's taken.
 pub fn run<E>(
@@ -193,11 +204,7 @@ fn Simulation.act(edit self, place: Size, event: Event) {
       @outboxes[Int(office)].add(Typed { place, time: event.time, content })
     :make(office, _) if @down.has(office) => @refused.push(event)
     :make(office, content) => @send(@cluster.make(office, content, event.time))
-    :withdraw(office, key) => {
-      entry = @outbox(office).find_to_withdraw(key)
-      if entry is some(at) { @withdraw(office, at) }
-      @withdrawals.push(Withdrawal { time: event.time, office, key, entry })
-    }
+    :withdraw(office, key) => @withdraw(event.time, office, key)
     :crash(office) => {
       @down.add(office)
       @cluster.crash(office)
@@ -208,13 +215,16 @@ fn Simulation.act(edit self, place: Size, event: Event) {
   }
 }
 
-fn Simulation.withdraw(edit self, office: Office, at: Size) {
-  proved require @outbox(office).can_withdraw(at)
+fn Simulation.withdraw(edit self, time: Size, office: Office, key: Text) {
+  entry = @outbox(office).find_to_withdraw(key)
+  if entry is some(at) {
+    stage = copy @outbox(office).entries[at].stage
+    is_proposed = stage is :made(id) and @node(office).has_proposed(id)
+    if stage is :made(id) and not is_proposed { @cluster.give_up(id) }
+    @outboxes[Int(office)].withdraw(at, is_proposed)
+  }
 
-  stage = copy @outbox(office).entries[at].stage
-  is_proposed = stage is :made(id) and @node(office).has_proposed(id)
-  if stage is :made(id) and not is_proposed { @cluster.give_up(id) }
-  @outboxes[Int(office)].withdraw(at, is_proposed)
+  @withdrawals.push(Withdrawal { time, office, key, entry })
 }
 
 fn Simulation.send(edit self, envelopes: [Envelope]) {

@@ -121,3 +121,24 @@ spec fn is_backed(kept: Outbox, offices: Cluster, office: Office) -> Bool {
       }
   }
 }
+
+spec fn Withdrawal.has_found(self, office: Office, at: Int) -> Bool {
+  @office == office and @entry is some(found) and found == at
+}
+
+// Each of the office's withdrawals found an edit that names its key, and that won't be made again.
+// No other edit has been taken back, or is waiting to be.
+spec fn accounts_for(withdrawals: [Withdrawal], kept: Outbox, office: Office) -> Bool {
+  (every withdrawal in withdrawals {
+    if withdrawal.office == office and withdrawal.entry is some(at) {
+      at < kept.entries.size
+        and kept.entries[at].typed.content.keys.has(withdrawal.key)
+        and not kept.can_withdraw(at)
+    }
+  })
+    and every at in 0..kept.entries.size {
+      if kept.entries[at].stage is :withdrawing(_) | :withdrawn(_) {
+        any withdrawal in withdrawals { withdrawal.has_found(office, at) }
+      }
+    }
+}
