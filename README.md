@@ -51,6 +51,15 @@ newer work, so it also lists each string whose last `set` did. NOTES.md has the 
     Overwritten by an older edit
       title  T2 overwrote L1
 
+With `--outbox`, the event `withdraw` takes back the last edit in its office's outbox that names a
+key, even if the office is down or cut off. If the edit had been made, that making ends as a blank.
+But once the office has proposed it, another may already have run it. The edit then stays in the
+outbox until it's settled, and is taken back only if it becomes a blank.
+
+    Withdrawals
+      2000  tokyo withdraw title  took back set title Old
+      2500  tokyo withdraw title  took back nothing
+
 A key, text or term with a character that can't be shown, such as a line break or a direction mark,
 prints as `$'Line one\nLine two\u200f'`.
 
@@ -65,6 +74,7 @@ Quotes, `$'…'` and `#` comments work as in a shell.
     0    lisbon   set title 'My cart'
     0    nairobi  append title '!'
     10   tokyo    rename cart basket in title help  # conflicts with edits to either string
+    15   tokyo    withdraw help                     # needs --outbox
     20   lisbon   crash
     900  lisbon   restart
     1000 nairobi  cut tokyo                         # the link between the two
@@ -107,13 +117,18 @@ are those of the rules in NOTES.md.
 With `--outbox` those all hold, with each making as an edit, and so do these. The theorems are in
 src/proofs/simulation.stet, and the claims in src/outbox.stet.
 - Of all the makings of one edit in an outbox, at most one is settled as itself, at any office (9).
-- An edit leaves its outbox only once its own office has settled it as itself, as it was typed (10).
-  It's made again only once its own office has settled it as a blank.
+- An edit leaves its outbox only once its own office has settled it as itself, as it was typed, or a
+  withdrawal has taken it back (10). It's made again only once its own office has settled it as a
+  blank.
 - No edit is made while an earlier one in its outbox names one of its strings. The outbox has it due
   as soon as there's none. That the simulation then makes it at once is only tested.
 - If an office has run an edit as itself, it first ran, as itself, each conflicting edit that came
-  before it in that outbox, provided that the author's clock didn't go back (11). That the
-  simulation's clock doesn't is only tested.
+  before it in that outbox and wasn't taken back, provided that the author's clock didn't go back
+  (11). That the simulation's clock doesn't is only tested.
+- If a withdrawal has taken an edit back, no office ever settles a making of it as itself, so it
+  changes no text (12). Printing the withdrawal's row is only tested.
+- A withdrawal finds the last edit in its own office's outbox that names its key, unless an earlier
+  one is waiting for that edit. It can take back no other, and no two find the same edit (13).
 
 **Checked on every call.** The search for cycles isn't proved. Each group of edits that it finds is
 checked before it runs, and so is that the groups include the edit that was ready. The program
@@ -131,17 +146,20 @@ never settled anything would satisfy them all.
 - That each edit of the script goes into its outbox once, in script order, or with no outbox is made
   at most once (9). And that an office makes edits only while it's up, and in script order when
   several are freed together.
+- That a withdrawal takes its edit back at once unless it has been proposed, and that a making which
+  is given up does end as a blank. And that scripts with no `withdraw` print as before (14).
 - When an office takes an edit over, and so how few edits become blanks. A takeover needs the
   silence that NOTES.md gives. With no loss, an edit stays itself if its author is in touch with
-  one other office for the two round trips after making it. In one run of 600 edits that don't
-  conflict, 20% loss blanks none, and 50% loss blanks at most 12.
+  one other office for the two round trips after making it, and doesn't withdraw it. In one run of
+  600 edits that don't conflict, 20% loss blanks none, and 50% loss blanks at most 12.
 - That the search for cycles passes its checks, and that each edit gets the time of its making.
 - That two different texts never print alike, and no control character or direction mark is printed
   raw (8). Every character is tried. A key in an office's strings has no quotes, so two keys can
   look alike there.
 - That the simulation plays the story's events as written, the network's delays and losses, the
   script's format and the report, including which edits were overwritten.
-- That a long outage, a long outbox or a long chain of waiting edits doesn't stall the command.
+- That a long outage, a long outbox, many withdrawals or a long chain of waiting edits doesn't stall
+  the command.
 
 After each run, the command also compares the offices' outcomes, orders and texts. No script can
 make them differ, so a test does that by hand, to each office in turn.
@@ -156,7 +174,7 @@ make them differ, so a test does that by hand, to each office in turn.
 | schedule.stet | The order of execution, with the check in cycles.stet |
 | edits.stet | Edits, and what they do to the text |
 | cluster.stet | The three nodes together, and all that can happen to them |
-| outbox.stet | Which of an office's edits are held, and which are due to be made |
+| outbox.stet | Which of an office's edits are held, due to be made, or taken back |
 | network.stet, simulation.stet | The simulated network, and the loop that drives the cluster |
 | script.stet, invention.stet | Reading and inventing stories |
 | report.stet, trace.stet, audit.stet | What the command prints and checks |
