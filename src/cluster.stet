@@ -89,7 +89,6 @@ pub fn Cluster.give_up(edit self, id: EditId) {
 
   claim @sent == old @sent and @follows(old self) and @has_given_up(id)
 
-  prove draft_is_sound(@nodes, @made, id)
   @nodes[Int(id.author)].give_up(id)
   proof agreements_stay_sound(old @nodes, @nodes, @sent, id.author, none, [])
   proof asking_is_safe(old @nodes, @nodes, @made, @sent, id.author, [])

@@ -253,6 +253,7 @@ proof fn proposing_is_a_step(
         if was_proposed(council, cast) { was_proposed(now, cast) }
       }
 
+      // So no lower ballot can choose anything else.
       prove is_safe(now, vote)
       others_still_fit(council, now, before)
     }

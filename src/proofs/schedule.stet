@@ -10,6 +10,7 @@ pub proof fn waits_for_every_dependency(schedule: Schedule, path: [EditId]) {
 
   claim every id in path { schedule.committed.has(id) and schedule.ran.has(id) }
 
+  // Each edit on the path has run, since the one before it has.
   prove every i in 0..path.size { schedule.ran.has(path[i]) }
 }
 

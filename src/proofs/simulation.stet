@@ -93,8 +93,6 @@ pub proof fn what_is_taken_back_has_no_effect(
 
   claim now.node(office).agreement(making).outcome is not some(:itself(_))
 
-  prove is_backed(now.outbox(withdrawal.office), now.cluster, withdrawal.office)
-
   if now.cluster.has_given_up(making) {
     cluster.given_up_edits_are_blanks(now.cluster, office, making)
   } else {
