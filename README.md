@@ -127,8 +127,9 @@ src/proofs/simulation.stet, and the claims in src/outbox.stet.
   (11). That the simulation's clock doesn't is only tested.
 - If a withdrawal has taken an edit back, no office ever settles a making of it as itself, so it
   changes no text (12). Printing the withdrawal's row is only tested.
-- A withdrawal finds the last edit in its own office's outbox that names its key, unless an earlier
-  one is waiting for that edit. It can take back no other, and no two find the same edit (13).
+- A withdrawal takes back one edit at most, which is its own office's and names its key, and no two
+  take back the same (13). The outbox offers it the last such edit, unless an earlier withdrawal is
+  waiting for that one.
 
 **Checked on every call.** The search for cycles isn't proved. Each group of edits that it finds is
 checked before it runs, and so is that the groups include the edit that was ready. The program
