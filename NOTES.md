@@ -3,9 +3,9 @@
 ## Open question
 What should `withdraw` do to an edit that its office has already proposed? The ticket has any making
 end as a blank. But another office may have voted for this one, or even run it, without its author
-knowing, so forcing a blank would break rule 1. For now the edit stays in the outbox until its office
-has it settled. If it's a blank, it's taken back then. If it's itself, or the run ends first, the
-row says `took back nothing`. Should that row say that the withdrawal came too late?
+knowing, so forcing a blank would break rule 1. For now the edit stays in the outbox until its
+office has it settled. If it's a blank, it's taken back then. If it's itself, or the run ends first,
+the row says `took back nothing`. Should that row say that the withdrawal came too late?
 
 ## Rules that must always hold
 1. An edit is settled the same way at every office: as itself, with one list of dependencies, or as
@@ -105,8 +105,8 @@ With `withdraw`, which takes one key, and is refused with exit code 2 without `-
 - It takes back the last edit in its office's outbox that names the key, even if the office is down
   or cut off. A rename goes whole. Finding none isn't an error.
 - The outbox then treats the edit as never typed, so a second withdrawal finds the one before it.
-- If the edit was made but not yet proposed, its office gives that making up, as in a crash. It keeps
-  its number and its row, becomes a blank by an ordinary takeover, and isn't made again.
+- If the edit was made but not yet proposed, its office gives that making up, as in a crash. It
+  keeps its number and its row, becomes a blank by an ordinary takeover, and isn't made again.
 - An office proposes a making once a majority has said what conflicts with it, unless it has joined
   a takeover. From then on a withdrawal waits, as in the open question. Meanwhile the edit still
   holds later ones, and another withdrawal that finds it takes back nothing.

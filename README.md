@@ -150,9 +150,9 @@ never settled anything would satisfy them all.
 - That a withdrawal takes its edit back at once unless it has been proposed, and that a making which
   is given up does end as a blank. And that scripts with no `withdraw` print as before (14).
 - When an office takes an edit over, and so how few edits become blanks. A takeover needs the
-  silence that NOTES.md gives. With no loss, an edit stays itself if its author is in touch with
-  one other office for the two round trips after making it, and doesn't withdraw it. In one run of
-  600 edits that don't conflict, 20% loss blanks none, and 50% loss blanks at most 12.
+  silence that NOTES.md gives. With no loss, an edit stays itself if its author is in touch with one
+  other office for the two round trips after making it, and doesn't withdraw it. In one run of 600
+  edits that don't conflict, 20% loss blanks none, and 50% loss blanks at most 12.
 - That the search for cycles passes its checks, and that each edit gets the time of its making.
 - That two different texts never print alike, and no control character or direction mark is printed
   raw (8). Every character is tried. A key in an office's strings has no quotes, so two keys can
