@@ -91,7 +91,7 @@ edits can take over a minute.
 
 **Proved** of the three nodes that the command runs, for any edits and crashes, however messages are
 delayed, lost or repeated. The theorems are at the top of src/proofs/cluster.stet, and the numbers
-are those of the rules in NOTES.md.
+are those of the rules in NOTES.md. Two edits conflict if they name the same string.
 - Two offices never settle an edit differently. It's settled as a blank, or as the edit that its
   author made, with its time, and just the list that the author gathered from a majority (1).
 - Of two conflicting edits that are settled as themselves, one lists the other. No edit lists one
@@ -103,33 +103,32 @@ are those of the rules in NOTES.md.
 - An office's text is the starting text, with its edits applied in the order that it ran them. Edits
   that don't conflict may swap places, and offices that have run the same edits have one text (5).
 - The edits of a cycle run by time, and those with the same time by number and then office.
-- Of two conflicting edits, neither a blank, the first runs first at every office if any office had
-  committed it before the second was made, and it has an earlier time. So it does if one office made
-  both, and the second doesn't have an earlier time (7). That the simulation gives edits such times
-  is only tested.
+- Of two conflicting edits, neither a blank, the first runs first at every office if one office made
+  both, or if any office had settled it before the second was made (7).
 - What an office has seen, promised, voted for and run survives its crash.
 - An edit becomes a blank only if a majority joined a takeover without having voted for its author's
   own proposal.
 - For each edit that's waiting, its office can name one that it depends on and that isn't settled
-  there. Printing that is only tested.
+  there.
 - The simulated network delivers only messages that an office has sent.
 
-With `--outbox` those all hold, with each making as an edit, and so do these. The theorems are in
-src/proofs/simulation.stet, and the claims in src/outbox.stet.
+With `--outbox`, an edit is made when it's sent out, which may be long after it was typed, and again
+after each blank. The rules above treat each such making as an edit, so they don't stop an old edit
+from running after another office's newer one. The rules below are proved too, in
+src/proofs/simulation.stet and src/outbox.stet.
 - Of all the makings of one edit in an outbox, at most one is settled as itself, at any office (9).
 - An edit leaves its outbox only once its own office has settled it as itself, as it was typed, or a
   withdrawal has taken it back (10). It's made again only once its own office has settled it as a
   blank.
-- No edit is made while an earlier one in its outbox names one of its strings. The outbox has it due
-  as soon as there's none. That the simulation then makes it at once is only tested.
+- No edit is made while an earlier one in its outbox conflicts with it. It's free to be made as soon
+  as there's none. That it's then made at once is only tested.
 - If an office has run an edit as itself, it first ran, as itself, each conflicting edit that came
-  before it in that outbox and wasn't taken back, provided that the author's clock didn't go back
-  (11). That the simulation's clock doesn't is only tested.
+  before it in its author's outbox and wasn't taken back (11).
 - If a withdrawal has taken an edit back, no office ever settles a making of it as itself, so it
-  changes no text (12). Printing the withdrawal's row is only tested.
+  changes no text (12). But a withdrawal may fail to take back an edit that's already proposed.
 - A withdrawal takes back one edit at most, which is its own office's and names its key, and no two
-  take back the same (13). The outbox offers it the last such edit, unless an earlier withdrawal is
-  waiting for that one.
+  take back the same (13). The outbox can find the last edit that names a key, unless an earlier
+  withdrawal is waiting for it. That this edit is then taken back is only tested.
 
 **Checked on every call.** The search for cycles isn't proved. Each group of edits that it finds is
 checked before it runs, and so is that the groups include the edit that was ready. The program
@@ -138,7 +137,9 @@ those checks.
 
 **Where the proofs stop.** They're for exactly three offices, and say nothing of a run that panics.
 A crash is a call that drops the drafts and ballots under way, as there's no disk. Offices that
-never settled anything would satisfy them all.
+never settled anything would satisfy them all. Rules 7 and 11 assume that the clocks are right: none
+goes back, and an edit that's made after another was settled has a later time. The simulation's
+clock is only tested, and so is all that the command prints.
 
 **Only tested,** on written and generated stories:
 - That offices which can reach a majority settle and run every edit that they've heard of (6). The
@@ -148,7 +149,7 @@ never settled anything would satisfy them all.
   at most once (9). And that an office makes edits only while it's up, and in script order when
   several are freed together.
 - That a withdrawal takes its edit back at once unless it has been proposed, and that a making which
-  is given up does end as a blank. And that scripts with no `withdraw` print as before (14).
+  is taken back does end as a blank. And that scripts with no `withdraw` print as before (14).
 - When an office takes an edit over, and so how few edits become blanks. A takeover needs the
   silence that NOTES.md gives. With no loss, an edit stays itself if its author is in touch with one
   other office for the two round trips after making it, and doesn't withdraw it. In one run of 600
