@@ -77,3 +77,49 @@ three use `--max-delay 1`, and `;` separates a script's lines.
 5. **A rename changes parts of words, and creates a mistyped key.** After `string t 'cart cartoon';
    0 tokyo rename cart bag in t typo`, `t` is "bag bagoon", and there's a new empty string `typo`.
 6. **Two keys can look alike** in an office's strings, as in `string 'a ' x; string a y`.
+
+## 2027-01-07, of 50fbcdf
+
+The code is the same as in the review above. I found one more slow case, and no wrong answer or
+panic.
+
+**What I tried.**
+- 15,000 random stories with up to 88% loss, checking each trace and report for the `Waiting` lines,
+  rules 3, 6 and 7, emptied outboxes, a takeover too soon after a making, a message over a cut link,
+  and a blank whose author stayed in touch with no loss. Four runs at 88% loss exited with 1, as
+  README.md allows, and none did at 85% or less.
+- The 11,249 of those that were drawn with no `withdraw` print just what 9b5fccf prints (rule 14).
+- 20,000 randomly quoted words, with comments and CRLF line ends. Bash reads the same text from each
+  word in the script as from its row in the graph.
+- Odd options, a folder as the script, a NUL in a text, and a full disk.
+- Up to 300,000 edits with renames of every string, while an office is down, cut off, or holding its
+  edits in an outbox.
+
+### Bugs
+
+**3. An office that missed one studio-wide rename takes minutes to catch up.** It needs no options
+and only one crash, so I'd fix it before bugs 1 and 2.
+
+    awk 'BEGIN { print "0 tokyo crash\n900000000 tokyo restart"
+      for (i = 0; i < 100000; i++) print i * 1000, "lisbon set s" i % 10000, "cart"
+      printf "50000000 nairobi rename cart bag in"
+      for (i = 0; i < 10000; i++) printf " s" i; print "" }' > story
+    tmp/main run story > out
+
+- Right: a second or two. Each string has only ten edits and the rename, and README.md says that a
+  long outage doesn't stall the command. The story takes 1.0 s without Tokyo's two lines, and 1.4 s
+  without the rename.
+- Seen: 123 s, and 125 s with `--outbox`. The final text is right. Seeds 2 and 3 take 17 s and
+  113 s. With three times the edits and strings, seed 1 takes 189 s, and I stopped seed 2 at 560 s.
+- It needs no crash either. 200,000 random edits to 20,000 strings, with one such rename, take 3 s,
+  but over a minute if Tokyo is cut off until the end.
+
+### For the owner to decide
+
+7. **Lines that end in a bare carriage return are read as one line, and may not be refused.**
+   `printf '# story\r0 tokyo set t a\r' | tmp/main run` prints an empty graph, and exits with 0.
+   After a `rename`, the words of the later lines become its keys. CRLF works.
+8. **A quote can't span lines,** nor can a backslash continue one, though README.md says that quotes
+   work as in a shell. Both are refused with exit code 2. `$'a\nb'` works.
+9. **`invent` can give fewer outages than were asked for,** since one office's may overlap. In
+   `invent --crashes 10`, seven of the crashes find the office already down, and do nothing.
