@@ -75,3 +75,45 @@ test problem_with {
   "0 tokyo mend"                     => :bad_link
   "0 tokyo crash now"                => :extra_words
 }
+
+// Lines of every kind, right and wrong. Some would swallow the next line if they ran on into it.
+table Line  | words: Str {
+  empty     | ""
+  comment   | "# It's a story"
+  starting  | "string title 'Your cart'"
+  escaped   | `0 lisbon append title $'\r\n'  # why`
+  rename    | "5 tokyo rename cart bag in title"
+  crash     | "9 nairobi crash"
+  unknown   | "0 paris crash"
+  opening   | "0 tokyo set title 'My"
+  closing   | "cart'"
+  continued | `0 tokyo set title \`
+}
+
+table LineEnd | mark: Str {
+  lf          | "\n"
+  cr          | "\r"
+  crlf        | "\r\n"
+}
+
+// The story that a script gives, or else its error.
+fn meaning(text: Str) -> Text {
+  write(parse(text) catch bad { return "line {bad.number}: {bad.problem.message}" })
+}
+
+test "a script means the same whichever line ends it has" (
+  lines: List<(Line, LineEnd)>,
+  last: Line,
+) {
+  var mixed = "", plain = ""
+  for (line, end) in lines {
+    mixed.add(line.words)
+
+    // A line feed straight after a carriage return would be part of the same line end.
+    if end == :lf and mixed.ends_with("\r") { mixed.add(" ") }
+    mixed.add(end.mark)
+    plain.add("{line.words}\n")
+  }
+
+  expect meaning(mixed + last.words) == meaning(plain + last.words)
+}
