@@ -30,6 +30,7 @@ the row says `took back nothing`. Should that row say that the withdrawal came t
 12. An edit that the report says was taken back changes no text at any office.
 13. A withdrawal takes back one edit at most, and only its own office's.
 14. Withdrawals make no difference to what a valid script with no `withdraw` prints.
+15. A script means the same whichever line ends it has.
 
 Rules 1 to 8 hold with or without `--outbox`, where each making of an edit counts as an edit.
 
@@ -59,6 +60,7 @@ Rules 1 to 8 hold with or without `--outbox`, where each making of an edit count
   lists it.
 - Crashing an office that's down, restarting one that's up, or repeating a cut or a mend, does
   nothing.
+- An error's line number counts every line end, and CRLF once.
 - A script's events may be in any order. Those with the same time happen in the order written.
 - A cut link loses the messages that are on it, and offices don't pass messages on for each other.
 - An office that can reach nobody makes no more checks once all it has left to do is repeat its

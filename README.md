@@ -68,7 +68,9 @@ and linked didn't settle every edit, which can happen at about 90% loss and abov
 if it can't write its output.
 
 A script has starting strings, and events that each begin with a time in milliseconds and an office.
-Quotes, `$'…'` and `#` comments work as in a shell.
+A line ends at a line feed, a carriage return or CRLF, and a script may mix them. Quotes, `$'…'` and
+`#` comments work as in a shell, except that a quote can't span lines, nor a backslash continue one.
+For a line break in a text, write `$'\n'` or `$'\r'`.
 
     string title 'Your cart'
     0    lisbon   set title 'My cart'
@@ -160,6 +162,7 @@ clock is only tested, and so is all that the command prints.
   look alike there.
 - That the simulation plays the story's events as written, the network's delays and losses, the
   script's format and the report, including which edits were overwritten.
+- That a script means the same whichever line ends it has (15).
 - That a long outage, a long outbox, many withdrawals or a long chain of waiting edits doesn't stall
   the command.
 

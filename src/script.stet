@@ -26,12 +26,16 @@ pub data BadLine { number: Int, problem: Problem }
 
 pub fn parse(text: Str) -> Story {
   var story = Story {}
-  for index, line in text.trim_prefix("\u{feff}").lines() {
+  unified = with_line_feeds(text.trim_prefix("\u{feff}"))
+  for index, line in unified.lines() {
     add_line(edit story, line) catch problem { fail BadLine { number: index + 1, problem } }
   }
 
   story
 }
+
+// A line ends at a line feed, a carriage return or CR LF, but `lines` misses the second.
+fn with_line_feeds(text: Str) -> Text { text.replace("\r\n", "\n").replace("\r", "\n") }
 
 fn add_line(edit story: Story, line: Str) {
   words = shlex.split(line, skip_comments: true) else fail Problem.open_quote
