@@ -396,7 +396,8 @@ test "keys sort by what they hold, and line up by what's printed" with scenarios
 }
 
 test "no part of the output has a raw character that can't be shown" with scenarios {
-  odd = each("\t", "\r", "\u{0}", "\u{1b}", "\u{9b}", "\u{202e}", "\u{2029}", "\u{10feff}")
+  // A raw carriage return would end the line, so that one steps outside the quotes to be escaped.
+  odd = each("\t", `'$'\r''`, "\u{0}", "\u{1b}", "\u{9b}", "\u{202e}", "\u{2029}", "\u{10feff}")
   edits = ["set 'k?' 't?'", "append 'k?' 'e?'", "rename 't?' 'n?' in 'k?' 'l?'"]
   story = "string 's?' 'v?'\n0 tokyo crash\n"
     + edits.map(line => "1 lisbon {line}\n1 tokyo {line}\n").join("")
