@@ -31,6 +31,8 @@ the row says `took back nothing`. Should that row say that the withdrawal came t
 13. A withdrawal takes back one edit at most, and only its own office's.
 14. Withdrawals make no difference to what a valid script with no `withdraw` prints.
 15. A script means the same whichever line ends it has.
+16. A withdrawal's row says `too late for` just when the edit that it waited for is settled as
+    itself.
 
 Rules 1 to 8 hold with or without `--outbox`, where each making of an edit counts as an edit.
 

@@ -1,6 +1,8 @@
 // Keeps the outboxes by hand, from the words of NOTES.md, and judges each making of a run by them.
 import ./edits { Edit, conflict }
 import ./offices { EditId, Office }
+import ./report
+import ./script
 import ./simulation { Simulation, Step }
 
 // How far a making has got, going by the messages that have reached its author.
@@ -25,6 +27,14 @@ fn Slip.is_taken_back(self, now: Simulation) -> Bool {
 
 fn Slip.has_left(self, now: Simulation) -> Bool {
   @is_taken_back(now) or @makings.any(id => now.node(@office).outcome(id) is some(:itself(_)))
+}
+
+// How the row of the withdrawal that found this slip ends.
+fn Slip.row_ending(self, done: Simulation) -> Text {
+  quoted = script.write_edit(@content)
+  if @is_taken_back(done) { return "took back {quoted}" }
+  went_out = @makings.any(id => done.cluster.nodes.any(node => node.outcome(id) is some(:itself(_))))
+  if went_out { "too late for {quoted}" } else { "still waiting for {quoted}" }
 }
 
 fn Slip.follow(edit self, step: Step) {
@@ -92,7 +102,7 @@ fn Clerk.is_due(self, now: Simulation, at: Size) -> Bool {
     and @slips[..at].all(earlier => not earlier.is_tied_to(slip) or earlier.has_left(now))
 }
 
-// Rules 9 to 13. An office never unruns an edit, so its last order shows all that it did.
+// Rules 9 to 13, and 16. An office never unruns an edit, so its last order shows all that it did.
 pub fn Clerk.expect_no_harm(self, done: Simulation) {
   expect @owed.is_empty() and @slips.sum(slip => slip.makings.size) == done.cluster.made.size
   for node in done.cluster.nodes {
@@ -109,14 +119,12 @@ pub fn Clerk.expect_no_harm(self, done: Simulation) {
     }
   }
 
-  expect done.withdrawals.size == @withdrawals.size
+  printed = report.describe(done)
+  rows = printed.lines().filter(line => line.contains(" withdraw "))
+  expect rows.size == @withdrawals.size
   for row, found in @withdrawals {
-    expect done.taken_back(done.withdrawals[row])
-      == if found is some(at) and @slips[at].is_taken_back(done) {
-        @slips[at].content
-      } else {
-        none
-      }
+    ending = found.map(at => @slips[at].row_ending(done)) else "took back nothing"
+    expect rows[row].ends_with("  {ending}")
   }
 
   for office in Office.all {
