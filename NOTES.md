@@ -1,12 +1,5 @@
 # Notes
 
-## Open question
-What should `withdraw` do to an edit that its office has already proposed? The ticket has any making
-end as a blank. But another office may have voted for this one, or even run it, without its author
-knowing, so forcing a blank would break rule 1. For now the edit stays in the outbox until its
-office has it settled. If it's a blank, it's taken back then. If it's itself, or the run ends first,
-the row says `took back nothing`. Should that row say that the withdrawal came too late?
-
 ## Rules that must always hold
 1. An edit is settled the same way at every office: as itself, with one list of dependencies, or as
    a blank.
@@ -112,7 +105,14 @@ With `withdraw`, which takes one key, and is refused with exit code 2 without `-
 - If the edit was made but not yet proposed, its office gives that making up, as in a crash. It
   keeps its number and its row, becomes a blank by an ordinary takeover, and isn't made again.
 - An office proposes a making once a majority has said what conflicts with it, unless it has joined
-  a takeover. From then on a withdrawal waits, as in the open question. Meanwhile the edit still
-  holds later ones, and another withdrawal that finds it takes back nothing.
+  a takeover. From then on a withdrawal waits until its office has the making settled, and takes the
+  edit back only if it's a blank. Meanwhile the edit still holds later ones.
 - `Withdrawals` comes straight after the graph, and is left out if empty. It has a row for each
   withdrawal, in script order across all offices.
+- A row ends with the first of these that fits after the run, with the edit quoted as in the graph:
+  - `took back nothing`, if it found no edit, or one that an earlier withdrawal was waiting for.
+  - `took back` and the edit, if it has taken the edit back.
+  - `too late for` and the edit, if the graph shows that making settled as itself, even if its own
+    office doesn't know yet.
+  - `still waiting for` and the edit, if the graph shows it not settled, or as a blank that its own
+    office hasn't settled.

@@ -54,11 +54,14 @@ newer work, so it also lists each string whose last `set` did. NOTES.md has the 
 With `--outbox`, the event `withdraw` takes back the last edit in its office's outbox that names a
 key, even if the office is down or cut off. If the edit had been made, that making ends as a blank.
 But once the office has proposed it, another may already have run it. The edit then stays in the
-outbox until it's settled, and is taken back only if it becomes a blank.
+outbox until it's settled there, and is taken back only if it becomes a blank. The row says `too
+late for` if any office has settled it as itself, and `still waiting for` if the run ends first.
 
     Withdrawals
       2000  tokyo withdraw title  took back set title Old
-      2500  tokyo withdraw title  took back nothing
+      2500  tokyo withdraw titel  took back nothing
+      2600  tokyo withdraw help   too late for set help Help
+      2700  tokyo withdraw menu   still waiting for set menu Shop
 
 A key, text or term with a character that can't be shown, such as a line break or a direction mark,
 prints as `$'Line one\nLine two\u200f'`.
@@ -131,6 +134,8 @@ src/proofs/simulation.stet and src/outbox.stet.
 - A withdrawal takes back one edit at most, which is its own office's and names its key, and no two
   take back the same (13). The outbox can find the last edit that names a key, unless an earlier
   withdrawal is waiting for it. That this edit is then taken back is only tested.
+- A withdrawal is judged too late just when it found an edit, and some office has settled a making
+  of that edit as itself (16). The words of its row are only tested.
 
 **Checked on every call.** The search for cycles isn't proved. Each group of edits that it finds is
 checked before it runs, and so is that the groups include the edit that was ready. The program

@@ -33,7 +33,8 @@ fn Slip.has_left(self, now: Simulation) -> Bool {
 fn Slip.row_ending(self, done: Simulation) -> Text {
   quoted = script.write_edit(@content)
   if @is_taken_back(done) { return "took back {quoted}" }
-  went_out = @makings.any(id => done.cluster.nodes.any(node => node.outcome(id) is some(:itself(_))))
+  went_out =
+    @makings.any(id => done.cluster.nodes.any(node => node.outcome(id) is some(:itself(_))))
   if went_out { "too late for {quoted}" } else { "still waiting for {quoted}" }
 }
 

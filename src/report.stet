@@ -61,8 +61,7 @@ fn column_widths(rows: [List<Text>]) -> List<Int> {
 }
 
 fn graph_row(done: Simulation, id: EditId) -> List<Text> {
-  outcome = done.cluster.nodes.filter_map(node => node.outcome(id)).first()
-  fate = match outcome {
+  fate = match done.outcome(id) {
     none => "not settled"
     some(:blank) if done.outbox(id.author).remade.get(id) is some(again) =>
       "became a blank, made again as {again}"
@@ -76,8 +75,14 @@ fn graph_row(done: Simulation, id: EditId) -> List<Text> {
 
 fn withdrawal_row(done: Simulation, withdrawal: Withdrawal) -> List<Text> {
   action = script.write_action(:withdraw(withdrawal.office, withdrawal.key))
-  what = done.taken_back(withdrawal).map(content => script.write_edit(content)) else "nothing"
-  ["{withdrawal.time}", action, "took back {what}"]
+  ending: Text = match done.verdict(withdrawal) {
+    :found_nothing => "took back nothing"
+    :took_back(content) => "took back {script.write_edit(content)}"
+    :too_late(content) => "too late for {script.write_edit(content)}"
+    :waiting(content) => "still waiting for {script.write_edit(content)}"
+  }
+
+  ["{withdrawal.time}", action, ending]
 }
 
 // The edits that haven't left their outboxes, in script order.

@@ -1,6 +1,7 @@
 // Plays a story of edits, crashes and cut links to the three nodes, over the simulated network.
 part proofs/simulation
 
+import ./agreement { Outcome }
 import ./cluster { Cluster }
 import ./edits { Catalog, Edit }
 import ./network { Conditions, Network }
@@ -35,6 +36,9 @@ pub type Step = acted(Action) | delivered(Envelope) | made(EditId, Edit)
 
 // `entry` is the edit that it found in the office's outbox, which it may be too late to take back.
 pub data Withdrawal { time: Size, office: Office, key: Text, entry: Size? }
+
+// What has come of a withdrawal so far, with the edit that it found.
+pub type Verdict = found_nothing | took_back(Edit) | too_late(Edit) | waiting(Edit)
 
 pub type Simulation {
   pub readonly cluster: Cluster,
@@ -102,10 +106,23 @@ pub fn Simulation.node(self, office: Office) -> read Node { @cluster.nodes[Int(o
 
 pub fn Simulation.outbox(self, office: Office) -> read Outbox { @outboxes[Int(office)] }
 
-// The edit that a withdrawal has taken back, if any.
-pub fn Simulation.taken_back(self, withdrawal: Withdrawal) -> Edit? {
-  entry = @outbox(withdrawal.office).entries[try withdrawal.entry]
-  if entry.stage is :withdrawn(_) { entry.typed.content } else { none }
+// What the edit has been settled as, if any office knows.
+pub fn Simulation.outcome(self, id: EditId) -> Outcome? {
+  knower = try @cluster.nodes.first_where(node => node.outcome(id) is not none)
+  knower.outcome(id)
+}
+
+pub fn Simulation.verdict(self, withdrawal: Withdrawal) -> Verdict {
+  at = withdrawal.entry else return :found_nothing
+  entry = @outbox(withdrawal.office).entries[at]
+  content = entry.typed.content
+  match entry.stage {
+    :withdrawn(_) => :took_back(content)
+    :left(_) => :too_late(content)
+    :withdrawing(id) if @outcome(id) is some(:itself(_)) => :too_late(content)
+    :withdrawing(_) => :waiting(content)
+    :held | :made(_) | :blanked(_) => panic("a withdrawal left the edit that it found alone")
+  }
 }
 
 pub fn Simulation.offices_up(self) -> List<Office> {

@@ -460,7 +460,7 @@ test "in a crowd of withdrawals, none that's reported takes effect, and no other
   }
 
   done = watched(story, seed, loss: each(0, 50), duplicates: 10, uses_outbox: true)
-  expect done.withdrawals.any(withdrawal => done.taken_back(withdrawal) is not none)
+  expect done.withdrawals.any(withdrawal => done.verdict(withdrawal) is :took_back(_))
   expect_the_rest_finished(done)
 }
 
