@@ -5,14 +5,18 @@
 set -eu
 
 # Takes the events that leave Tokyo alone, and those that follow each of its edits, each separated
-# by semicolons.
+# by semicolons. KEY stands for the key that was edited.
 write_story() {
   echo "$1" | tr ';' '\n' | sed 's/^/0 /'
   awk -v events="$2" 'BEGIN {
     count = split(events, after, ";")
     for (i = 0; i < 30000; i++) {
       print i * 10000, "tokyo set s" i, 1
-      for (j = 1; j <= count; j++) print i * 10000 + j * 2000, after[j]
+      for (j = 1; j <= count; j++) {
+        event = after[j]
+        if (sub(/KEY$/, "s", event)) event = event i
+        print i * 10000 + j * 2000, event
+      }
     }
   }'
 }
@@ -27,4 +31,19 @@ play() {
 
 cut_off='tokyo cut lisbon;tokyo cut nairobi'
 
-play "$cut_off" 'lisbon crash;lisbon restart' ''
+# Each way for Tokyo to be alone, with each kind of outage that leaves it so.
+for options in '' '--outbox --seed 2'; do
+  for alone in "$cut_off" 'tokyo cut lisbon;nairobi crash' 'lisbon crash;nairobi crash'; do
+    play "$alone" 'lisbon cut nairobi;lisbon mend nairobi' "$options"
+  done
+
+  play "$cut_off" 'lisbon crash;lisbon restart' "$options"
+  play 'tokyo cut lisbon;nairobi crash' 'lisbon crash;lisbon restart' "$options"
+  play "$cut_off" 'lisbon crash;lisbon mend tokyo;lisbon cut tokyo;lisbon restart' "$options"
+
+  # These events do nothing.
+  play "$cut_off" 'lisbon cut tokyo;tokyo restart' "$options"
+done
+
+# A withdrawal leaves Tokyo an edit to take over, among all those that it would only repeat.
+play "$cut_off" 'tokyo withdraw KEY;lisbon crash;lisbon restart' --outbox
