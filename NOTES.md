@@ -60,7 +60,8 @@ Rules 1 to 8 hold with or without `--outbox`, where each making of an edit count
 - A cut link loses the messages that are on it, and offices don't pass messages on for each other.
 - An office that can reach nobody makes no more checks once all it has left to do is repeat its
   requests. The next message, crash, restart, cut or mend starts them again, but a withdrawal
-  doesn't.
+  doesn't. After 50 such pauses in a row, its checks repeat no request until it can reach an office,
+  gets a message or crashes.
 - A run skips to the next event, or ends, once the other offices that are up have settled all that
   they've heard of, or after 1,000 round trips with no event in which nothing was settled. Ending
   with no majority isn't a fault.

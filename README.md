@@ -168,8 +168,8 @@ clock is only tested, and so is all that the command prints.
 - That the simulation plays the story's events as written, the network's delays and losses, the
   script's format and the report, including which edits were overwritten.
 - That a script means the same whichever line ends it has (15).
-- That a long outage, a long outbox, many withdrawals or a long chain of waiting edits doesn't stall
-  the command.
+- That none of these stalls the command: a long outage, a long outbox, many withdrawals, a long
+  chain of waiting edits, or the others' outages while an office is alone.
 
 After each run, the command also compares the offices' outcomes, orders and texts. No script can
 make them differ, so a test does that by hand, to each office in turn.

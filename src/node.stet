@@ -43,8 +43,11 @@ pub type Node {
   pub readonly given_up: ProofOnly<List<EditId>> = proof_only([]),
   // There's one for each known edit.
   agreements: Map<EditId, Agreement> = Map(),
-  // The known edits that aren't settled here, each with the ticks since there was news of it.
+  ticks: Size = 0,
+  // The known edits that aren't settled here, each with what `ticks` was at the last news of it.
   pub readonly unsettled: Map<EditId, Size> = Map(),
+  // Those that it had no request out for after its last tick, and any that it has given up since.
+  unasked: Set<EditId> = Set(),
   pub readonly schedule: Schedule = Schedule(),
   pub readonly catalog: Catalog,
   // The text that it started with, and the outcomes that it has run since.
@@ -127,10 +130,17 @@ pub fn Node.has_proposed(self, id: EditId) -> Bool {
 pub fn Node.give_up(edit self, id: EditId) {
   proved require @drafted.has(id) and not @has_proposed(id)
 
-  claim identical(self, Node { ..old self, drafts: @drafts, given_up: @given_up })
+  claim identical(self, Node {
+    ..old self,
+    drafts: @drafts,
+    given_up: @given_up,
+    unasked: @unasked,
+  })
+
   claim @given_up == old @given_up + [id] and @has_moved_on(old self)
 
   _ = @drafts.swap_remove(id)
+  @unasked.add(id)
   @given_up = proof_only(@given_up + [id])
 }
 
@@ -156,30 +166,33 @@ pub fn Node.receive(edit self, from: Office, message: Message) -> List<Envelope>
 // Repeats what may have been lost, and takes over the edits that have gone quiet. That's also how
 // an office catches up, since one that has settled an edit answers a takeover with the outcome.
 // Ticks should be about one round trip apart. If they aren't, more edits become blanks.
-pub fn Node.tick(edit self) -> List<Envelope> {
+//
+// Without `repeats`, it spends no time on the edits that it has a request out for. That misses no
+// takeover, so long as it hasn't got a message or crashed since its last tick.
+pub fn Node.tick(edit self, repeats: Bool = true) -> List<Envelope> {
   claim @has_moved_on(old self) and @may_send(result)
   claim @keeps_findings(old self) and @only_asks(result)
 
+  @ticks += 1
+  ids = if repeats { @unsettled.keys() } else { @unasked.keys() }
   var sent = @to_others(:heartbeat(@known))
-  for id in @unsettled.keys() {
+  for id in ids {
     invariant @has_moved_on(old self) and @may_send(sent)
 
-    @unsettled[id] += 1
-    if @unsettled[id] < ticks_to_repeat { continue }
+    if @ticks_since_news(id) < ticks_to_repeat { continue }
     spec before = self
     requests = @chase(id)
     proof moves_join(old self, before, self, sent)
     sent.append(requests)
   }
 
+  @unasked = Set.of(ids.filter(id => not @drafts.has(id) and @agreements[id].request() is none))
   sent
 }
 
-// Whether it has a request out for each unsettled edit. Until it gets a message or crashes, its
-// ticks then only repeat those.
-pub fn Node.is_only_repeating(self) -> Bool {
-  @unsettled.all((id, _) => @drafts.has(id) or @agreements[id].request() is not none)
-}
+// Just after a tick, whether it has a request out for each unsettled edit. Until it gets a message
+// or crashes, its ticks then only repeat those.
+pub fn Node.is_only_repeating(self) -> Bool { @unasked.is_empty() }
 
 pub fn Node.crash(edit self) {
   claim @has_moved_on(old self)
@@ -207,7 +220,7 @@ fn Node.chase(edit self, id: EditId) -> List<Envelope> {
 
   if @drafts.get(id) is some(draft) { return @to_others(:gather(id, draft.content)) }
   if @agreements[id].request() is some(request) { return @address(id, request, @me) }
-  if @unsettled[id] < patience(@me, @agreements[id].round()) { return [] }
+  if @ticks_since_news(id) < patience(@me, @agreements[id].round()) { return [] }
   @note_news(id)
   send = @agreements[id].take_over()
   @address(id, send, @me)
@@ -220,8 +233,10 @@ pub fn patience(office: Office, round: Int) -> Int {
 }
 
 fn Node.note_news(edit self, id: EditId) {
-  if edit @unsettled.get(id) is some(ticks) { ticks = 0 }
+  if edit @unsettled.get(id) is some(heard_at) { heard_at = @ticks }
 }
+
+fn Node.ticks_since_news(self, id: EditId) -> Int { @ticks - @unsettled[id] }
 
 // Edits are numbered with no gaps, so hearing of one means that its author's earlier ones exist.
 fn Node.hear_of(edit self, id: EditId) {
@@ -233,7 +248,7 @@ fn Node.hear_of(edit self, id: EditId) {
     known += 1
     new_id = EditId { number: known, author: id.author }
     @agreements[new_id] = Agreement(@me, id.author)
-    @unsettled[new_id] = 0
+    @unsettled[new_id] = @ticks
   }
 }
 

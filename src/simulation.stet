@@ -18,6 +18,10 @@ claim every office: Office {
   every round: Size { 2 * patience(office, round) < max_idle_ticks }
 }
 
+// Any outage ends an office's pause, and it then repeats every request, in case one that's down
+// restarts in time to get it. After this many pauses in a row, that isn't worth the cost.
+const max_pauses_to_repeat = 50
+
 pub type Action =
   | make(Office, Edit)
   | withdraw(Office, key: Text)
@@ -52,6 +56,8 @@ pub type Simulation {
   pub readonly now: Int = 0,
   // The offices that would only repeat their requests to nobody, and so aren't ticked.
   paused: Set<Office> = Set(),
+  // How often each has been paused since it last had company at a tick, got a message or crashed.
+  pauses: [Size; 3] = [0; 3],
   next_tick: Int = 0,
   idle_ticks: Size = 0,
 }
@@ -161,9 +167,13 @@ fn Simulation.tick(edit self) {
   @next_tick = @now + @network.longest_round_trip()
   @idle_ticks += 1
   for office in @offices_at_work() {
-    @send(@cluster.tick(office))
     is_alone = not Office.all.any(other => @can_talk(office, other))
-    if is_alone and @node(office).is_only_repeating() { @paused.add(office) }
+    if not is_alone { @pauses[Int(office)] = 0 }
+    @send(@cluster.tick(office, repeats: @pauses[Int(office)] < max_pauses_to_repeat))
+    if is_alone and @node(office).is_only_repeating() {
+      @paused.add(office)
+      @pauses[Int(office)] += 1
+    }
   }
 }
 
@@ -171,6 +181,7 @@ fn Simulation.deliver<E>(edit self, watch: fn(Simulation, Step) fails E) {
   envelope = @network.deliver() else panic("a message was due")
   if @down.has(envelope.to) { return }
   @paused.swap_remove(envelope.to)
+  @pauses[Int(envelope.to)] = 0
   settled_before = @node(envelope.to).schedule.committed.size
   answers = @cluster.deliver(envelope)
   if @node(envelope.to).schedule.committed.size > settled_before { @idle_ticks = 0 }
@@ -224,6 +235,7 @@ fn Simulation.act(edit self, place: Size, event: Event) {
     :withdraw(office, key) => @withdraw(event.time, office, key)
     :crash(office) => {
       @down.add(office)
+      @pauses[Int(office)] = 0
       @cluster.crash(office)
     }
     :restart(office) => @down.swap_remove(office)

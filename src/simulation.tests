@@ -113,6 +113,30 @@ test "a making that's given up while its office's ticks are paused becomes a bla
   expect done.offices_up().all(office => done.node(office).outcome(tokyo(1)) == :blank)
 }
 
+// Tokyo edits alone, and is paused so often before 20,000 that it stops repeating its request.
+fn long_alone() -> List<(Size, Action)> {
+  start: List<(Size, Action)> = [
+    (0, :crash(:lisbon)),
+    (0, :crash(:nairobi)),
+    (0, :make(:tokyo, append("title"))),
+  ]
+
+  start + List.filled_by(60, n => (Size(n * 300), Action.cut(:lisbon, :nairobi)))
+}
+
+test "an office that was long alone repeats its requests once it has company" {
+  expect play(long_alone()).pauses[Int(Office.tokyo)] > max_pauses_to_repeat
+  expect play(long_alone() + [(20_000, :restart(:lisbon))]).titles() == ["!", "", "!"]
+}
+
+test "an office that was long alone takes its own edit over after a crash or a withdrawal" {
+  stop = each(Action.crash(:tokyo), Action.withdraw(:tokyo, "title"))
+  done = play(long_alone() + [(20_000, stop), (21_000, :restart(:tokyo))], uses_outbox: true)
+  var node = copy done.node(:tokyo)
+  _ = node.tick()  // It takes two to repeat a request.
+  expect node.tick().any(sent => sent.message == :agree(tokyo(1), :prepare(5)))
+}
+
 // Lisbon is alone with an abandoned edit, and crashes just after each time that it takes it over.
 // Then Nairobi comes back, whose ballots are too low for Lisbon to answer.
 test "a majority settles an edit, however often it has been taken over" {
