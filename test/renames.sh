@@ -27,5 +27,26 @@ rename() {
 
 crashed() { printf '%s\n' '0 tokyo crash' '900000000 tokyo restart'; }
 
+cut_off() {
+  printf '%s\n' '0 tokyo cut lisbon' '0 tokyo cut nairobi' '900000000 tokyo mend lisbon'
+}
+
 { crashed; sets; rename 50000000 10000; } > story
 play 'one rename, after a crash' ''
+play 'one rename, after a crash' '--outbox --seed 3'
+
+{ cut_off; sets; rename 50000000 10000; } > story
+play 'one rename, after a cut' '--seed 2 --loss 20'
+
+{ crashed; sets; for n in 1 2 3 4 5 6 7 8 9; do rename ${n}0000000 10000; done; } > story
+play 'nine renames' '--max-delay 1'
+
+# The wide rename can have all of its own list committed, and still wait for what lies behind that.
+{
+  crashed
+  sets
+  awk 'BEGIN { for (i = 0; i < 5000; i++)
+    print 49000000, "lisbon rename a b in s" i, "s" i + 5000 }'
+  rename 50000000 5000
+} > story
+play 'a rename of half the strings, which are tied to the rest' '--seed 4'
