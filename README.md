@@ -169,7 +169,8 @@ clock is only tested, and so is all that the command prints.
   script's format and the report, including which edits were overwritten.
 - That a script means the same whichever line ends it has (15).
 - That none of these stalls the command: a long outage, a long outbox, many withdrawals, a long
-  chain of waiting edits, or the others' outages while an office is alone.
+  chain of waiting edits, catching up on wide renames, or the others' outages while an office is
+  alone.
 
 After each run, the command also compares the offices' outcomes, orders and texts. No script can
 make them differ, so a test does that by hand, to each office in turn.
@@ -183,6 +184,7 @@ make them differ, so a test does that by hand, to each office in turn.
 | agreement.stet | Settling an edit as itself or a blank |
 | schedule.stet | The order of execution, with the check in cycles.stet |
 | edits.stet | Edits, and what they do to the text |
+| search.stet | Finding what an edit in the schedule is waiting for |
 | cluster.stet | The three nodes together, and all that can happen to them |
 | outbox.stet | Which of an office's edits are held, due to be made, or taken back |
 | network.stet, simulation.stet | The simulated network, and the loop that drives the cluster |

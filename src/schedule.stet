@@ -8,6 +8,7 @@ part proofs/schedule
 import graph
 import ./cycles
 import ./offices { EditId }
+import ./search { Search }
 
 // A committed edit, with the time at which it was made.
 pub data Vertex { time: Int, dependencies: List<EditId> }
@@ -23,6 +24,7 @@ pub type Schedule {
   pub readonly ran: Map<EditId, Size> = Map(),
   // For an edit that isn't committed, the edits that were last found to be waiting for it.
   waiters: Waiters = Map(),
+  search: Search = Search(),
 }
   // Whatever has run is committed, and so is all that it depends on, in its group or an earlier
   // one.
@@ -77,7 +79,7 @@ pub fn Schedule.commit(edit self, id: EditId, time: Int, dependencies: [EditId])
   }
 
   // Whatever waited for this edit now waits for what it does, and needs no search of its own.
-  if @missing_for(id, Map()) is some(missing) {
+  if @search.missing_for(@committed, @ran, id, Map()) is some(missing) {
     wait_for(edit @waiters, missing, candidates)
     return []
   }
@@ -94,7 +96,7 @@ pub fn Schedule.commit(edit self, id: EditId, time: Int, dependencies: [EditId])
     }
 
     if @ran.has(candidate) { continue }
-    if @missing_for(candidate, found) is some(missing) {
+    if @search.missing_for(@committed, @ran, candidate, found) is some(missing) {
       found[candidate] = missing
       wait_for(edit @waiters, missing, [candidate])
       continue
@@ -103,6 +105,7 @@ pub fn Schedule.commit(edit self, id: EditId, time: Int, dependencies: [EditId])
     ready.append(@run_through(candidate))
   }
 
+  @search.forget(ready)
   ready
 }
 
@@ -135,32 +138,6 @@ fn Schedule.run_through(edit self, id: EditId) -> List<EditId> {
   }
 
   ready
-}
-
-// An edit that `id` depends on, directly or not, and that isn't committed. The search stops at any
-// edit whose cause has been found, so a long chain isn't followed again for each of its edits.
-fn Schedule.missing_for(self, id: EditId, found: Causes) -> EditId? {
-  proved require causes_are_real(@committed, found)
-
-  claim if result is some(missing) {
-    not @committed.has(missing) and reaches(@committed, id, missing)
-  }
-
-  if not @committed.has(id) { return id }
-  var reached = Set.of([id]), at: Size = 0
-  while at < reached.size {
-    invariant every other in reached { reaches(@committed, id, other) }
-
-    next = reached.key_at(at)
-    if found.get(next) is some(missing) { return missing }
-    needed = @still_needed_by(next)
-    prove every need in needed { reaches(@committed, id, need) }
-    if needed.first_where(need => not @committed.has(need)) is some(missing) { return missing }
-    reached.extend(needed)
-    at += 1
-  }
-
-  none
 }
 
 // The dependencies of a committed edit that haven't run.
