@@ -4,15 +4,27 @@
 # if each commit searched all the edits that are waiting.
 set -eu
 
-# Takes a limit in seconds, the options of invent, and then those of run.
+# Takes the options of invent, and then those of run. The time limit goes by how long the same story
+# takes with no options.
 play() {
-  "$PROGRAM" invent $2 > story
-  timeout $1 "$PROGRAM" run story $3 > out || { echo "$2 $3: exited with $?"; exit 1; }
+  "$PROGRAM" invent $1 > story
+  start=$(date +%s)
+  timeout 100 "$PROGRAM" run story > out
+  limit=$((8 * ($(date +%s) - start + 1)))
+  timeout $limit "$PROGRAM" run story $2 > out || { echo "$*: exited with $?"; exit 1; }
   if grep -q -e '^  Waiting:' -e '^  Not settled:' out; then
-    echo "$2 $3: some edits never ran"
+    echo "$*: some edits never ran"
     exit 1
   fi
 }
 
-play 30 '--edits 20000 --strings 100' '--max-delay 10000'
-play 150 '--edits 10000 --strings 1 --crashes 0' '--max-delay 1000'
+play '--edits 20000 --strings 100' '--max-delay 10000'
+play '--edits 10000 --strings 1 --crashes 0' '--max-delay 1000'
+
+# Other seeds, and other numbers of edits to each string.
+play '--edits 40000 --strings 200 --seed 2' '--max-delay 20000 --seed 2'
+play '--edits 60000 --strings 1000' '--max-delay 50000 --seed 4'
+play '--edits 60000 --strings 1000' '--max-delay 50000 --outbox'
+
+# Each blank runs at once, so all that waited for it have to find something else that's missing.
+play '--edits 30000 --strings 150 --crashes 20 --cuts 20' '--max-delay 10000 --loss 10'
