@@ -169,8 +169,8 @@ clock is only tested, and so is all that the command prints.
   script's format and the report, including which edits were overwritten.
 - That a script means the same whichever line ends it has (15).
 - That none of these stalls the command: a long outage, a long outbox, many withdrawals, a long
-  chain of waiting edits, catching up on wide renames, or the others' outages while an office is
-  alone.
+  chain of waiting edits, catching up on wide renames, busy strings on a slow network, or the
+  others' outages while an office is alone.
 
 After each run, the command also compares the offices' outcomes, orders and texts. No script can
 make them differ, so a test does that by hand, to each office in turn.

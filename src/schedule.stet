@@ -40,7 +40,7 @@ pub type Schedule {
 // isn't a claim on the type, since it's false while `commit` is calling its helpers.
 pub spec fn Schedule.is_prompt(self) -> Bool {
   opaque
-  waits_are_real(@committed, @waiters) and every id: EditId {
+  waits_are_real(@committed, @waiters) and @search.leads_are_real(@committed) and every id: EditId {
     if @committed.has(id) { @ran.has(id) or is_filed(@waiters, id) }
   }
 }
@@ -79,15 +79,15 @@ pub fn Schedule.commit(edit self, id: EditId, time: Int, dependencies: [EditId])
   }
 
   // Whatever waited for this edit now waits for what it does, and needs no search of its own.
-  if @search.missing_for(@committed, @ran, id, Map()) is some(missing) {
+  if @search.missing_for(@committed, @ran, id) is some(missing) {
     wait_for(edit @waiters, missing, candidates)
     return []
   }
 
-  var ready = List<EditId>(), found = Causes()
+  var ready = List<EditId>()
   for at, candidate in candidates {
     invariant @ran.keys() == (old @ran).keys() + ready
-    invariant causes_are_real(@committed, found)
+    invariant @search.leads_are_real(@committed)
     invariant waits_are_real(@committed, @waiters)
     invariant every other: EditId {
       if @committed.has(other) {
@@ -96,8 +96,7 @@ pub fn Schedule.commit(edit self, id: EditId, time: Int, dependencies: [EditId])
     }
 
     if @ran.has(candidate) { continue }
-    if @search.missing_for(@committed, @ran, candidate, found) is some(missing) {
-      found[candidate] = missing
+    if @search.missing_for(@committed, @ran, candidate) is some(missing) {
       wait_for(edit @waiters, missing, [candidate])
       continue
     }

@@ -1,3 +1,4 @@
+import random
 import ./helpers { lisbon, nairobi, tokyo }
 
 test "an edit waits for what it depends on indirectly, and others don't wait with it" {
@@ -108,6 +109,28 @@ test "any graph, committed in any order, runs as a plain model says" (
     for b in order[first + 1..].map(id => id.number) {
       is_earlier = times[a] < times[b] or (times[a] == times[b] and a < b)
       expect not reaches[a][b] or (reaches[b][a] and is_earlier)
+    }
+  }
+}
+
+// Six edits are too few for what a search remembers to go far out of date.
+test "in a long tangle, each edit runs as soon as it can, and until then has a real cause" {
+  var rng = random.new(each(1..=10))
+  spread = each(3, 10, 100)
+  needs = List
+    .filled_by(60, n => List.filled_by(rng.below(4), _ => n + rng.between(-6, 6)))
+    .map(near => near.filter(other => 0 <= other < 60))
+
+  var schedule = Schedule {}
+  for (_, arrival) in List.filled_by(60, n => (n + rng.below(spread), n)).sorted() {
+    _ = schedule.commit(lisbon(arrival), rng.below(60), needs[arrival].map(n => lisbon(n)))
+    causes = schedule.causes()
+    for id, _ in schedule.committed {
+      missing = graph
+        .reachable([id], other => needs[other.number].map(n => lisbon(n)))
+        .filter(other => not schedule.committed.has(other))
+      expect schedule.ran.has(id) == missing.is_empty()
+      expect schedule.ran.has(id) or missing.has(causes[id])
     }
   }
 }

@@ -1,53 +1,89 @@
 // Finds what a committed edit is waiting for. It keeps notes on the edits that haven't run, so that
 // one search doesn't repeat the work of another.
 import ./offices { EditId }
-import ./schedule { Causes, Graph, causes_are_real, reaches }
+import ./schedule { Graph, reaches }
 
 pub type Search {
   // How far each edit's list of dependencies is known to be committed.
   checked: Map<EditId, Size> = Map(),
+  // What each edit was last found to be waiting for, which may have been committed since. An edit
+  // is always committed before its lead is, so leads never go round in a circle.
+  leads: Map<EditId, EditId> = Map(),
+}
+
+pub spec fn Search.leads_are_real(self, committed: Graph) -> Bool {
+  every id, lead in @leads { reaches(committed, id, lead) }
 }
 
 pub fn Search.new() -> Search { Search {} }
 
-// An edit that `id` depends on, directly or not, and that isn't committed. The search stops at any
-// edit whose cause has been found, so a long chain isn't followed again for each of its edits.
+// An edit whose dependencies have yet to be searched.
+data Branch { time: Int, id: EditId }
+
+// What's missing is usually recent, and an old edit's list leads there only by many steps.
+fn is_newer(a: Branch, b: Branch) -> Bool { a.time > b.time }
+
+// An edit that `id` depends on, directly or not, and that isn't committed.
 pub fn Search.missing_for(
   edit self,
   committed: Graph,
   ran: Map<EditId, Size>,
   id: EditId,
-  found: Causes,
 ) -> EditId? {
-  proved require causes_are_real(committed, found)
+  proved require @leads_are_real(committed)
 
-  claim if result is some(missing) {
-    not committed.has(missing) and reaches(committed, id, missing)
-  }
+  claim @leads_are_real(committed) and is_missing(committed, id, result)
 
-  if @first_uncommitted(committed, id) is some(missing) { return missing }
-  var reached = Set.of([id]), at: Size = 0
-  while at < reached.size {
-    invariant every other in reached { reaches(committed, id, other) }
+  if @recall(committed, id) is some(missing) { return missing }
 
-    next = copy reached.key_at(at)
+  // Each other edit that has been reached, with the one in whose list it was found.
+  var listers = Map<EditId, EditId>(), branches = Heap<Branch>(), next = id
+  loop {
+    invariant @leads_are_real(committed) and reaches(committed, id, next)
+    invariant every need, lister in listers { reaches(committed, lister, need) }
+    invariant every branch in branches.items() { reaches(committed, id, branch.id) }
+
     for need in committed[next].dependencies {
-      if ran.has(need) or not reached.add(need) { continue }
-      if found.get(need) is some(missing) { return missing }
-      if @first_uncommitted(committed, need) is some(missing) { return missing }
+      invariant @leads_are_real(committed)
+      invariant every other, lister in listers { reaches(committed, lister, other) }
+      invariant every branch in branches.items() { reaches(committed, id, branch.id) }
+
+      if ran.has(need) or need == id or listers.has(need) { continue }
+      listers[need] = next
+      if @recall(committed, need) is some(missing) {
+        // Every edit on the way here is waiting for it too.
+        var step = need
+        while listers.get(step) is some(lister) {
+          invariant @leads_are_real(committed) and reaches(committed, step, missing)
+
+          @leads[lister] = missing
+          step = lister
+        }
+
+        return missing
+      }
+
+      branches.push(Branch { time: committed[need].time, id: need }, is_newer)
     }
 
-    at += 1
+    next = (try branches.pop(is_newer)).id
   }
+}
 
-  none
+// What an edit is waiting for, if its own list or its lead says.
+fn Search.recall(edit self, committed: Graph, id: EditId) -> EditId? {
+  proved require @leads_are_real(committed)
+
+  claim @leads_are_real(committed) and is_missing(committed, id, result)
+
+  missing = try (@first_uncommitted(committed, id) else @follow_leads(committed, id))
+  @leads[id] = missing
+  missing
 }
 
 // The first edit in this one's own list that isn't committed.
 fn Search.first_uncommitted(edit self, committed: Graph, id: EditId) -> EditId? {
-  claim if result is some(missing) {
-    not committed.has(missing) and reaches(committed, id, missing)
-  }
+  claim is_missing(committed, id, result)
 
   edit at = @checked.get_or_insert(id, 0)
   for need in committed[id].dependencies[at..] {
@@ -58,7 +94,45 @@ fn Search.first_uncommitted(edit self, committed: Graph, id: EditId) -> EditId? 
   none
 }
 
+// Follows leads from an edit to their end, and returns that if it isn't committed. Each edit on the
+// way then leads straight there.
+fn Search.follow_leads(edit self, committed: Graph, id: EditId) -> EditId? {
+  proved require @leads_are_real(committed)
+
+  claim @leads_are_real(committed) and is_missing(committed, id, result)
+
+  var trail = List<EditId>(), end = id
+  while @leads.get(end) is some(lead) {
+    invariant reaches(committed, id, end) and every step in trail { reaches(committed, step, end) }
+
+    trail.push(end)
+    end = lead
+  }
+
+  for step in trail {
+    invariant @leads_are_real(committed)
+
+    @leads[step] = end
+  }
+
+  if committed.has(end) { none } else { end }
+}
+
 // Drops the notes on edits that have run.
 pub fn Search.forget(edit self, ids: [EditId]) {
-  for id in ids { _ = @checked.swap_remove(id) }
+  claim every id, lead in @leads { (old @leads).get(id) == lead }
+
+  for id in ids {
+    _ = @checked.swap_remove(id)
+    _ = @leads.swap_remove(id)
+  }
+}
+
+// If an edit was found, it isn't committed, and `id` depends on it, directly or not.
+pub spec fn is_missing(committed: Graph, id: EditId, found: EditId?) -> Bool {
+  if found is some(missing) {
+    not committed.has(missing) and reaches(committed, id, missing)
+  } else {
+    true
+  }
 }

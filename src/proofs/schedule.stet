@@ -113,7 +113,7 @@ spec fn waits_are_real(graph: Graph, waiters: Waiters) -> Bool {
   }
 }
 
-pub spec fn causes_are_real(graph: Graph, causes: Causes) -> Bool {
+spec fn causes_are_real(graph: Graph, causes: Causes) -> Bool {
   every id, cause in causes { not graph.has(cause) and reaches(graph, id, cause) }
 }
 
