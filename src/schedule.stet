@@ -146,10 +146,20 @@ fn Schedule.still_needed_by(self, id: EditId) -> List<EditId> {
 
 // The groups that have to run for `id` to have run, in order.
 fn Schedule.groups_for(self, id: EditId) -> List<List<EditId>> {
-  members = graph.reachable([id], member => @still_needed_by(member)).keys()
-  edges = members.flat_map(member => @still_needed_by(member).map(needed => (member, needed)))
-  graph.strongly_connected_components(members, edges)
-    .map(group => group.sorted_by(member => @turn(member)))
+  // A long cycle has millions of edges, so these go by each edit's position in `members`.
+  var members = Set.of([id]), needs = graph.Graph()
+  while needs.node_count < members.size {
+    for need in @still_needed_by(members.key_at(needs.node_count)) {
+      needs.add(members.position(need) else members.size)
+      members.add(need)
+    }
+
+    needs.end_node()
+  }
+
+  needs.strongly_connected_components()
+    .to_lists()
+    .map(group => group.map(at => copy members.key_at(at)).sorted_by(member => @turn(member)))
 }
 
 // The edits of a cycle run in this order: by time, and then by number and office.
