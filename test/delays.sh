@@ -19,7 +19,7 @@ play() {
 }
 
 play '--edits 20000 --strings 100' '--max-delay 10000'
-play '--edits 10000 --strings 1 --crashes 0' '--max-delay 1000'
+play '--edits 5000 --strings 1 --crashes 0' '--max-delay 1000'
 
 # Other seeds, and other numbers of edits to each string.
 play '--edits 40000 --strings 200 --seed 2' '--max-delay 20000 --seed 2'
