@@ -47,7 +47,7 @@ pub type Node {
   // The known edits that aren't settled here, each with what `ticks` was at the last news of it.
   pub readonly unsettled: Map<EditId, Size> = Map(),
   // Those that it had no request out for after its last tick, and any that it has given up since.
-  unasked: Set<EditId> = Set(),
+  unasked: List<EditId> = [],
   pub readonly schedule: Schedule = Schedule(),
   pub readonly catalog: Catalog,
   // The text that it started with, and the outcomes that it has run since.
@@ -140,7 +140,7 @@ pub fn Node.give_up(edit self, id: EditId) {
   claim @given_up == old @given_up + [id] and @has_moved_on(old self)
 
   _ = @drafts.swap_remove(id)
-  @unasked.add(id)
+  @unasked.push(id)
   @given_up = proof_only(@given_up + [id])
 }
 
@@ -174,19 +174,19 @@ pub fn Node.tick(edit self, repeats: Bool = true) -> List<Envelope> {
   claim @keeps_findings(old self) and @only_asks(result)
 
   @ticks += 1
-  ids = if repeats { @unsettled.keys() } else { @unasked.keys() }
+  ids = if repeats { @unsettled.keys() } else { copy @unasked }
+  @unasked.clear()
   var sent = @to_others(:heartbeat(@known))
   for id in ids {
     invariant @has_moved_on(old self) and @may_send(sent)
 
-    if @ticks_since_news(id) < ticks_to_repeat { continue }
     spec before = self
     requests = @chase(id)
     proof moves_join(old self, before, self, sent)
+    if requests.is_empty() and not @has_request_out(id) { @unasked.push(id) }
     sent.append(requests)
   }
 
-  @unasked = Set.of(ids.filter(id => not @drafts.has(id) and @agreements[id].request() is none))
   sent
 }
 
@@ -214,13 +214,19 @@ pub fn Node.crash(edit self) {
   }
 }
 
+fn Node.has_request_out(self, id: EditId) -> Bool {
+  @drafts.has(id) or @agreements[id].request() is not none
+}
+
 fn Node.chase(edit self, id: EditId) -> List<Envelope> {
   claim @has_moved_on(old self) and @may_send(result)
   claim @keeps_findings(old self) and @only_asks(result)
 
+  quiet_ticks = @ticks - @unsettled[id]
+  if quiet_ticks < ticks_to_repeat { return [] }
   if @drafts.get(id) is some(draft) { return @to_others(:gather(id, draft.content)) }
   if @agreements[id].request() is some(request) { return @address(id, request, @me) }
-  if @ticks_since_news(id) < patience(@me, @agreements[id].round()) { return [] }
+  if quiet_ticks < patience(@me, @agreements[id].round()) { return [] }
   @note_news(id)
   send = @agreements[id].take_over()
   @address(id, send, @me)
@@ -235,8 +241,6 @@ pub fn patience(office: Office, round: Int) -> Int {
 fn Node.note_news(edit self, id: EditId) {
   if edit @unsettled.get(id) is some(heard_at) { heard_at = @ticks }
 }
-
-fn Node.ticks_since_news(self, id: EditId) -> Int { @ticks - @unsettled[id] }
 
 // Edits are numbered with no gaps, so hearing of one means that its author's earlier ones exist.
 fn Node.hear_of(edit self, id: EditId) {
