@@ -3,6 +3,9 @@
 import ./offices { EditId }
 import ./schedule { Graph, reaches }
 
+// The edits that have run, as a Schedule keeps them.
+pub type Ran = Map<EditId, Size>
+
 pub type Search {
   // How far each edit's list of dependencies is known to be committed.
   checked: Map<EditId, Size> = Map(),
@@ -24,17 +27,12 @@ data Branch { time: Int, id: EditId }
 fn is_newer(a: Branch, b: Branch) -> Bool { a.time > b.time }
 
 // An edit that `id` depends on, directly or not, and that isn't committed.
-pub fn Search.missing_for(
-  edit self,
-  committed: Graph,
-  ran: Map<EditId, Size>,
-  id: EditId,
-) -> EditId? {
+pub fn Search.missing_for(edit self, committed: Graph, ran: Ran, id: EditId) -> EditId? {
   proved require @leads_are_real(committed)
 
   claim @leads_are_real(committed) and is_missing(committed, id, result)
 
-  if @recall(committed, id) is some(missing) { return missing }
+  if @recall(committed, ran, id) is some(missing) { return missing }
 
   // Each other edit that has been reached, with the one in whose list it was found.
   var listers = Map<EditId, EditId>(), branches = Heap<Branch>(), next = id
@@ -50,7 +48,7 @@ pub fn Search.missing_for(
 
       if ran.has(need) or need == id or listers.has(need) { continue }
       listers[need] = next
-      if @recall(committed, need) is some(missing) {
+      if @recall(committed, ran, need) is some(missing) {
         // Every edit on the way here is waiting for it too.
         var step = need
         while listers.get(step) is some(lister) {
@@ -71,23 +69,24 @@ pub fn Search.missing_for(
 }
 
 // What an edit is waiting for, if its own list or its lead says.
-fn Search.recall(edit self, committed: Graph, id: EditId) -> EditId? {
+fn Search.recall(edit self, committed: Graph, ran: Ran, id: EditId) -> EditId? {
   proved require @leads_are_real(committed)
 
   claim @leads_are_real(committed) and is_missing(committed, id, result)
 
-  missing = try (@first_uncommitted(committed, id) else @follow_leads(committed, id))
+  missing = try (@first_uncommitted(committed, ran, id) else @follow_leads(committed, id))
   @leads[id] = missing
   missing
 }
 
 // The first edit in this one's own list that isn't committed.
-fn Search.first_uncommitted(edit self, committed: Graph, id: EditId) -> EditId? {
+fn Search.first_uncommitted(edit self, committed: Graph, ran: Ran, id: EditId) -> EditId? {
   claim is_missing(committed, id, result)
 
   edit at = @checked.get_or_insert(id, 0)
   for need in committed[id].dependencies[at..] {
-    if not committed.has(need) { return need }
+    // Most have run, and the search looks those up anyway, so asking that first is quicker.
+    if not ran.has(need) and not committed.has(need) { return need }
     at += 1
   }
 
