@@ -86,11 +86,23 @@ For a line break in a text, write `$'\n'` or `$'\r'`.
     2000 nairobi  mend tokyo
 
 An edit lists every earlier one that conflicts with it, so the cost grows with the square of the
-edits to one string. A million edits to 100,000 strings take about 30 seconds and 2 GB, and 10,000
-edits to a single string take about 20 seconds and 2.6 GB. Near 100% loss, edits pile up and every
-one is repeated each round trip, so that cost grows with the square too. An outbox of 100,000 edits
-to 10,000 strings takes about 2 seconds. Near 100% loss it makes each edit dozens of times, so 1,000
-edits can take over a minute.
+edits to one string. These figures are rough.
+
+| Story | Seconds | GB |
+|-|-:|-:|
+| A million edits to 100,000 strings | 25 | 2.1 |
+| 20,000 edits to 100 strings | 1.2 | 0.3 |
+| The same, with `--max-delay 10000` | 3 | 0.4 |
+| 10,000 edits to a single string | 11 | 2.6 |
+| The same, with `--max-delay 1000` | 25 | 4.2 |
+| An office catches up on 100,000 edits, and a rename of all 10,000 strings | 3 | 0.2 |
+| An office makes 30,000 edits while cut off, and another has 30,000 outages | 0.1 | 0.1 |
+| An outbox of 100,000 edits to 10,000 strings | 3 | 0.3 |
+
+Near 100% loss, edits pile up and every one is repeated each round trip, so that cost grows with the
+square too. An outbox then makes each edit dozens of times, so 1,000 edits can take over a minute.
+And an office that's alone takes all its edits over again after each crash of its own, so 1,000
+edits with a crash after each take over a second.
 
 ## What's proved, checked and tested
 
@@ -170,7 +182,7 @@ clock is only tested, and so is all that the command prints.
 - That a script means the same whichever line ends it has (15).
 - That none of these stalls the command: a long outage, a long outbox, many withdrawals, a long
   chain of waiting edits, catching up on wide renames, busy strings on a slow network, or the
-  others' outages while an office is alone.
+  others' outages while an office is alone. The largest case is slow/cycle.sh, which is run by hand.
 
 After each run, the command also compares the offices' outcomes, orders and texts. No script can
 make them differ, so a test does that by hand, to each office in turn.
