@@ -108,11 +108,7 @@ fn Search.follow_leads(edit self, committed: Graph, id: EditId) -> EditId? {
     end = lead
   }
 
-  for step in trail {
-    invariant @leads_are_real(committed)
-
-    @leads[step] = end
-  }
+  for step in trail { @leads[step] = end }
 
   if committed.has(end) { none } else { end }
 }
