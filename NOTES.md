@@ -22,10 +22,15 @@
     edit that the script gives the same author earlier, and that wasn't taken back.
 12. An edit that the report says was taken back changes no text at any office.
 13. A withdrawal takes back one edit at most, and only its own office's.
-14. Withdrawals make no difference to what a valid script with no `withdraw` prints.
-15. A script means the same whichever line ends it has.
-16. A withdrawal's row says `too late for` just when the edit that it waited for is settled as
-    itself.
+14. A script means the same whichever line ends it has.
+15. A withdrawal's row ends with the first of these that fits after the run, with the edit quoted as
+    in the graph:
+    - `took back nothing`, if it found no edit, or one that an earlier withdrawal was waiting for.
+    - `took back` and the edit, if it has taken the edit back.
+    - `too late for` and the edit, if any office has settled the making that it waited for as
+      itself, even if its own office doesn't know yet.
+    - `still waiting for` and the edit, if that making isn't settled, or is a blank that its own
+      office hasn't settled.
 
 Rules 1 to 8 hold with or without `--outbox`, where each making of an edit counts as an edit.
 
@@ -110,10 +115,3 @@ With `withdraw`, which takes one key, and is refused with exit code 2 without `-
   edit back only if it's a blank. Meanwhile the edit still holds later ones.
 - `Withdrawals` comes straight after the graph, and is left out if empty. It has a row for each
   withdrawal, in script order across all offices.
-- A row ends with the first of these that fits after the run, with the edit quoted as in the graph:
-  - `took back nothing`, if it found no edit, or one that an earlier withdrawal was waiting for.
-  - `took back` and the edit, if it has taken the edit back.
-  - `too late for` and the edit, if the graph shows that making settled as itself, even if its own
-    office doesn't know yet.
-  - `still waiting for` and the edit, if the graph shows it not settled, or as a blank that its own
-    office hasn't settled.

@@ -147,7 +147,7 @@ src/proofs/simulation.stet and src/outbox.stet.
   take back the same (13). The outbox can find the last edit that names a key, unless an earlier
   withdrawal is waiting for it. That this edit is then taken back is only tested.
 - A withdrawal is judged too late just when it found an edit, and some office has settled a making
-  of that edit as itself (16). The words of its row are only tested.
+  of that edit as itself (15). The words of its row are only tested.
 
 **Checked on every call.** The search for cycles isn't proved. Each group of edits that it finds is
 checked before it runs, and so is that the groups include the edit that was ready. The program
@@ -168,7 +168,7 @@ clock is only tested, and so is all that the command prints.
   at most once (9). And that an office makes edits only while it's up, and in script order when
   several are freed together.
 - That a withdrawal takes its edit back at once unless it has been proposed, and that a making which
-  is taken back does end as a blank. And that scripts with no `withdraw` print as before (14).
+  is taken back does end as a blank.
 - When an office takes an edit over, and so how few edits become blanks. A takeover needs the
   silence that NOTES.md gives. With no loss, an edit stays itself if its author is in touch with one
   other office for the two round trips after making it, and doesn't withdraw it. In one run of 600
@@ -179,7 +179,7 @@ clock is only tested, and so is all that the command prints.
   look alike there.
 - That the simulation plays the story's events as written, the network's delays and losses, the
   script's format and the report, including which edits were overwritten.
-- That a script means the same whichever line ends it has (15).
+- That a script means the same whichever line ends it has (14).
 - That none of these stalls the command: a long outage, a long outbox, many withdrawals, a long
   chain of waiting edits, catching up on wide renames, busy strings on a slow network, or the
   others' outages while an office is alone. The largest case is slow/cycle.sh, which is run by hand.

@@ -103,7 +103,7 @@ fn Clerk.is_due(self, now: Simulation, at: Size) -> Bool {
     and @slips[..at].all(earlier => not earlier.is_tied_to(slip) or earlier.has_left(now))
 }
 
-// Rules 9 to 13, and 16. An office never unruns an edit, so its last order shows all that it did.
+// Rules 9 to 13, and 15. An office never unruns an edit, so its last order shows all that it did.
 pub fn Clerk.expect_no_harm(self, done: Simulation) {
   expect @owed.is_empty() and @slips.sum(slip => slip.makings.size) == done.cluster.made.size
   for node in done.cluster.nodes {

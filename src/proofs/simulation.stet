@@ -100,7 +100,7 @@ pub proof fn what_is_taken_back_has_no_effect(
   }
 }
 
-// Rule 16. If any office has settled a making of an edit as itself, a withdrawal that found that
+// Rule 15. If any office has settled a making of an edit as itself, a withdrawal that found that
 // edit is too late.
 pub proof fn what_took_effect_is_too_late(
   now: Simulation,
@@ -125,7 +125,7 @@ pub proof fn what_took_effect_is_too_late(
   }
 }
 
-// Rule 16. No other withdrawal is too late.
+// Rule 15. No other withdrawal is too late.
 pub proof fn what_is_too_late_took_effect(now: Simulation, withdrawal: Withdrawal) {
   spec kept = now.outbox(withdrawal.office)
 
