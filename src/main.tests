@@ -1358,3 +1358,189 @@ test "a withdrawal is still waiting for an edit that nobody has settled" with sc
 
   expect_printed("run --outbox --max-delay 1", story, expected)
 }
+
+test "an edit waits for what it lacks indirectly, and an unrelated one runs" with scenarios {
+  story = """
+    100 lisbon set title cart
+    101 lisbon crash
+    103 tokyo rename cart bag in title help
+    104 tokyo append help s
+    105 tokyo set menu Shop
+    111 nairobi crash
+    """
+
+  expected = """
+    Graph
+      L1  set title cart                 not settled
+      T1  rename cart bag in title help  depends on L1
+      T2  append help s                  depends on T1
+      T3  set menu Shop                  depends on nothing
+
+    lisbon (down)
+      Not settled: L1
+
+    nairobi (down)
+      Ran: T3
+      Waiting: T1 for L1, T2 for L1
+      Not settled: L1
+      menu  "Shop"
+
+    tokyo
+      Ran: T3
+      Waiting: T1 for L1, T2 for L1
+      Not settled: L1
+      menu  "Shop"
+
+    """
+
+  expect_printed("run --max-delay 1", story, expected)
+}
+
+test "a trace follows a takeover that finds a vote, and keeps the edit" with scenarios {
+  story = """
+    0 tokyo crash
+    100 lisbon set title Cart
+    104 lisbon crash
+    105 lisbon restart
+    """
+
+  expected = """
+         0  tokyo crash
+       100  lisbon set title Cart
+       101  lisbon -> nairobi: what conflicts with L1?
+       102  nairobi -> lisbon: L1 conflicts with nothing
+       103  lisbon -> nairobi: L1 proposed as itself in ballot 0
+       104  lisbon crash
+       105  lisbon restart
+       115  lisbon -> nairobi: L1 is taken over in ballot 3
+       116  nairobi -> lisbon: L1 promised to ballot 3, after a vote for itself in 0
+       117  lisbon -> nairobi: L1 proposed as itself in ballot 3
+       118  nairobi -> lisbon: L1 accepted in ballot 3
+       119  lisbon -> nairobi: L1 committed as itself
+    Graph
+      L1  set title Cart  depends on nothing
+
+    lisbon
+      Ran: L1
+      title  "Cart"
+
+    nairobi
+      Ran: L1
+      title  "Cart"
+
+    tokyo (down)
+
+    """
+
+  expect_printed("run --max-delay 1 --trace", story, expected)
+}
+
+test "an office that was long alone can take its edit back, and make another" with scenarios {
+  outages = List.filled_by(30, n => "{200 * n + 200} lisbon crash\n{200 * n + 300} lisbon restart")
+  story = """
+    0 tokyo cut lisbon
+    0 tokyo cut nairobi
+    0 nairobi crash
+    50 tokyo set title Oops
+    {outages.join("\n")}
+    7000 tokyo withdraw title
+    7100 tokyo set title Fine
+    8000 tokyo mend lisbon
+    """
+
+  expected = """
+    Graph
+      T1  set title Oops  became a blank
+      T2  set title Fine  depends on T1
+
+    Withdrawals
+      7000  tokyo withdraw title  took back set title Oops
+
+    lisbon
+      Ran: T1 T2
+      title  "Fine"
+
+    nairobi (down)
+
+    tokyo
+      Ran: T1 T2
+      title  "Fine"
+
+    """
+
+  expect_printed("run --max-delay 1 --outbox", story, expected)
+}
+
+test "a run that ends with 1 still prints its whole report" with scenarios {
+  story = """
+    string title Hi
+    0 lisbon crash
+    10 nairobi append title '!'
+    """
+
+  expected = """
+    Graph
+      N1  append title '!'  not settled
+
+    lisbon (down)
+      title  "Hi"
+
+    nairobi
+      Not settled: N1
+      title  "Hi"
+
+    tokyo
+      title  "Hi"
+
+    """
+
+  complaint = "offices: nairobi and tokyo are linked, but didn't settle every edit in time\n"
+  with_tool(() => {
+    expect run_command("run --loss 100", input: story)
+      == CommandResult { exit_code: 1, stdout: expected, stderr: complaint }
+  })
+}
+
+test "a repeated outage does nothing, and a rename changes parts of words" with scenarios {
+  story = """
+    string title 'cart cartoon Cart'
+    0 tokyo crash
+    10 tokyo crash
+    20 tokyo restart
+    30 tokyo cut lisbon
+    40 lisbon cut tokyo
+    50 lisbon mend tokyo
+    60 nairobi crash
+    100 tokyo rename cart bag in title typo
+    101 tokyo restart
+    """
+
+  expected = """
+    Graph
+      T1  rename cart bag in title typo  depends on nothing
+
+    lisbon
+      Ran: T1
+      title  "bag bagoon Cart"
+      typo   ""
+
+    nairobi (down)
+      title  "cart cartoon Cart"
+
+    tokyo
+      Ran: T1
+      title  "bag bagoon Cart"
+      typo   ""
+
+    """
+
+  expect_printed("run --max-delay 1", story, expected)
+}
+
+test "a rename that names a string twice is refused" with scenarios {
+  story = "string title cart\n0 tokyo rename cart bag in title help title\n"
+  with_tool(() => {
+    expect run_command("run", input: story)
+      == refusal("line 2: a rename names the same string twice")
+  })
+}
