@@ -73,7 +73,7 @@ pub fn Clerk.see(edit self, now: Simulation, step: Step) {
   }
 
   expect @owed.is_empty()
-  if step is :acted(:make(office, content)) { @slips.push(Slip { office, content }) }
+  if step is :acted(:type_in(office, content)) { @slips.push(Slip { office, content }) }
   if step is :acted(:withdraw(office, key)) { @withdraw(now, office, key) }
   for edit slip in @slips { slip.follow(step) }
   @owed_at = now.now

@@ -2,7 +2,7 @@
 import random
 import ./edits { Edit, Term }
 import ./offices { Office }
-import ./simulation { Action, Event, Story }
+import ./story { Action, Event, Story }
 
 pub type StringCount = u32 where it >= 1
 
@@ -20,7 +20,7 @@ pub fn invent(recipe: Recipe) -> Story {
   for number in 1..=Int(recipe.strings) { story.catalog.texts[key(number)] = phrase(edit rng) }
   span = Int(recipe.edits) * milliseconds_per_edit
   for _ in 0..recipe.edits {
-    action = Action.make(any_office(edit rng), any_edit(edit rng, recipe.strings))
+    action = Action.type_in(any_office(edit rng), any_edit(edit rng, recipe.strings))
     story.events.push(Event { time: rng.between(0, span), action })
   }
 

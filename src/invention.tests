@@ -1,6 +1,7 @@
 import ./audit
 import ./network { Conditions }
 import ./script
+import ./simulation
 
 type Few = u32 where it <= 5
 
@@ -13,7 +14,7 @@ test "an invented story has what was asked for, and reads back from its script" 
 ) {
   story = invent(Recipe { seed, edits: edit_count, strings: 1 + more_strings, crashes, cuts })
   expect story.catalog.texts.size == 1 + more_strings
-  expect story.events.count(event => event.action is :make(_, _)) == edit_count
+  expect story.events.count(event => event.action is :type_in(_, _)) == edit_count
   expect story.events.count(event => event.action is :crash(_)) == crashes
   expect story.events.count(event => event.action is :cut(_, _)) == cuts
   expect script.parse(script.write(story)) == story

@@ -96,7 +96,7 @@ fn outbox_rows(done: Simulation) -> List<List<Text>> {
         :left(_) | :withdrawn(_) => continue
       }
 
-      action = script.write_action(:make(office, entry.typed.content))
+      action = script.write_action(:type_in(office, entry.typed.content))
       rows.push((entry.typed.place, ["{entry.typed.time}", action, stage]))
     }
   }

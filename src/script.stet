@@ -4,7 +4,7 @@ import shlex
 import ./edits { Change, Edit, Term }
 import ./offices { Office }
 import ./quoting { as_word }
-import ./simulation { Action, Event, Story }
+import ./story { Action, Event, Story }
 
 pub table Problem | message: Str {
   open_quote      | "a quote isn't closed, or an escape is wrong"
@@ -58,10 +58,10 @@ fn parse_office(name: Str) -> Office { Office.from_name(name) else fail Problem.
 
 fn parse_action(office: Office, words: [Text]) -> Action {
   match words {
-    ["set", key, text] => :make(office, Edit { keys: [key], change: :set(text) })
-    ["append", key, text] => :make(office, Edit { keys: [key], change: :append(text) })
+    ["set", key, text] => :type_in(office, Edit { keys: [key], change: :set(text) })
+    ["append", key, text] => :type_in(office, Edit { keys: [key], change: :append(text) })
     ["set" | "append", ..] => fail Problem.bad_write
-    ["rename", from, to, "in", _, ..] => :make(office, parse_rename(from, to, words[4..]))
+    ["rename", from, to, "in", _, ..] => :type_in(office, parse_rename(from, to, words[4..]))
     ["rename", ..] => fail Problem.bad_rename
     ["withdraw", key] => :withdraw(office, key)
     ["withdraw", ..] => fail Problem.bad_withdraw
@@ -90,7 +90,7 @@ pub fn write(story: Story) -> Text {
 
 pub fn write_action(action: Action) -> Text {
   match action {
-    :make(office, content) => "{office.name} {write_edit(content)}"
+    :type_in(office, content) => "{office.name} {write_edit(content)}"
     :withdraw(office, key) => "{office.name} withdraw {as_word(key)}"
     :crash(office) => "{office.name} crash"
     :restart(office) => "{office.name} restart"

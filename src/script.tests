@@ -16,7 +16,7 @@ test "each kind of line is read, and written back the same" {
   expect story.catalog.texts.get("title") == "Your cart"
   expect story.events[2] == Event {
     time: 5,
-    action: :make(:tokyo, Edit {
+    action: :type_in(:tokyo, Edit {
       keys: ["title", "help"],
       change: :rename("cart", "shopping bag"),
     }),

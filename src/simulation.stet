@@ -3,11 +3,12 @@ part proofs/simulation
 
 import ./agreement { Outcome }
 import ./cluster { Cluster }
-import ./edits { Catalog, Edit }
+import ./edits { Edit }
 import ./network { Conditions, Network }
 import ./node { Envelope, Node, patience }
 import ./offices { EditId, Office }
 import ./outbox { Outbox, Typed }
+import ./story { Action, Event, Story }
 
 // After this many ticks in which nothing is settled anywhere, the offices are taken to be stuck,
 // and the simulation skips to the story's next event or ends.
@@ -21,19 +22,6 @@ claim every office: Office {
 // Any outage ends an office's pause, and it then repeats every request, in case one that's down
 // restarts in time to get it. After this many pauses in a row, that isn't worth the cost.
 const max_pauses_to_repeat = 50
-
-pub type Action =
-  | make(Office, Edit)
-  | withdraw(Office, key: Text)
-  | crash(Office)
-  | restart(Office)
-  | cut(Office, Office)
-  | mend(Office, Office)
-
-pub data Event { time: Size, action: Action }
-
-// Every office starts with `catalog`. Events at the same time happen in the order given.
-pub data Story { catalog: Catalog = Catalog {}, events: List<Event> = [] }
 
 // Only an outbox's makings are steps of their own. With no outbox, an edit is made as it's acted.
 pub type Step = acted(Action) | delivered(Envelope) | made(EditId, Edit)
@@ -228,10 +216,10 @@ fn Simulation.act(edit self, place: Size, event: Event) {
   @idle_ticks = 0
   if event.action is :crash(_) | :restart(_) | :cut(_, _) | :mend(_, _) { @paused.clear() }
   match event.action {
-    :make(office, content) if @uses_outbox =>
+    :type_in(office, content) if @uses_outbox =>
       @outboxes[Int(office)].add(Typed { place, time: event.time, content })
-    :make(office, _) if @down.has(office) => @refused.push(event)
-    :make(office, content) => @send(@cluster.make(office, content, event.time))
+    :type_in(office, _) if @down.has(office) => @refused.push(event)
+    :type_in(office, content) => @send(@cluster.make(office, content, event.time))
     :withdraw(office, key) => @withdraw(event.time, office, key)
     :crash(office) => {
       @down.add(office)

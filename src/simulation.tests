@@ -3,7 +3,7 @@ import ./agreement { Proposal }
 import ./audit
 import ./blanks { Onlooker }
 import ./clerk { Clerk }
-import ./edits { conflict }
+import ./edits { Catalog, conflict }
 import ./helpers { append, lisbon, tokyo }
 import ./invention
 
@@ -22,9 +22,9 @@ fn Simulation.titles(self) -> List<Text> {
 
 test "events happen in order of time, however far apart" {
   done = play([
-    (1 << 56, :make(:lisbon, append("title", "c"))),
-    (0, :make(:tokyo, append("title", "a"))),
-    (0, :make(:tokyo, append("title", "b"))),
+    (1 << 56, :type_in(:lisbon, append("title", "c"))),
+    (0, :type_in(:tokyo, append("title", "a"))),
+    (0, :type_in(:tokyo, append("title", "b"))),
   ])
 
   expect done.titles() == ["abc", "abc", "abc"]
@@ -33,8 +33,8 @@ test "events happen in order of time, however far apart" {
 test "an office that's down makes no edits, and catches up when it restarts" {
   events: List<(Size, Action)> = [
     (0, :crash(:tokyo)),
-    (1, :make(:tokyo, append("title", "T"))),
-    (2, :make(:lisbon, append("title", "L"))),
+    (1, :type_in(:tokyo, append("title", "T"))),
+    (2, :type_in(:lisbon, append("title", "L"))),
   ]
 
   expect play(events).titles() == ["L", "L", ""]
@@ -43,7 +43,8 @@ test "an office that's down makes no edits, and catches up when it restarts" {
 }
 
 test "an edit that's held at the latest time that a script may give is made after it" {
-  events = ["a", "b"].map(ending => (Size(1 << 56), Action.make(:tokyo, append("title", ending))))
+  events =
+    ["a", "b"].map(ending => (Size(1 << 56), Action.type_in(:tokyo, append("title", ending))))
   done = play(events, uses_outbox: true)
   expect done.titles() == ["ab", "ab", "ab"]
   expect done.node(:lisbon).schedule.committed[tokyo(2)].time > 1 << 56
@@ -53,8 +54,8 @@ test "an outbox makes an edit again however often it becomes a blank" {
   var events: List<(Size, Action)> = [
     (0, :cut(:tokyo, :lisbon)),
     (0, :crash(:nairobi)),
-    (0, :make(:tokyo, append("title", "a"))),
-    (0, :make(:tokyo, append("title", "b"))),
+    (0, :type_in(:tokyo, append("title", "a"))),
+    (0, :type_in(:tokyo, append("title", "b"))),
   ]
 
   // Each time, Tokyo loses its draft, and hears of the blank just before the link is cut again.
@@ -75,7 +76,7 @@ test "a run ends with no majority, and goes on if one comes back" {
   events: List<(Size, Action)> = [
     (0, :crash(:tokyo)),
     (0, :cut(:lisbon, :nairobi)),
-    (0, :make(:lisbon, append("title", "L"))),
+    (0, :type_in(:lisbon, append("title", "L"))),
   ]
 
   expect play(events).node(:lisbon).unsettled.keys() == [lisbon(1)]
@@ -87,9 +88,9 @@ test "an office that's alone takes over what it hears of, even after its ticks h
 ) {
   events: List<(Size, Action)> = [
     (0, :crash(:nairobi)),
-    (0, :make(:lisbon, append("title"))),
+    (0, :type_in(:lisbon, append("title"))),
     (0, :crash(:lisbon)),
-    (0, :make(:tokyo, append("help"))),
+    (0, :type_in(:tokyo, append("help"))),
   ]
 
   done = play(events, Conditions { seed })
@@ -104,7 +105,7 @@ test "a making that's given up while its office's ticks are paused becomes a bla
   events: List<(Size, Action)> = [
     (0, :crash(:lisbon)),
     (0, :crash(:nairobi)),
-    (0, :make(:tokyo, append("title"))),
+    (0, :type_in(:tokyo, append("title"))),
     (9000, :withdraw(:tokyo, "title")),
   ]
 
@@ -118,7 +119,7 @@ fn long_alone() -> List<(Size, Action)> {
   start: List<(Size, Action)> = [
     (0, :crash(:lisbon)),
     (0, :crash(:nairobi)),
-    (0, :make(:tokyo, append("title"))),
+    (0, :type_in(:tokyo, append("title"))),
   ]
 
   start + List.filled_by(60, n => (Size(n * 300), Action.cut(:lisbon, :nairobi)))
@@ -143,7 +144,7 @@ test "a majority settles an edit, however often it has been taken over" {
   var events: List<(Size, Action)> = [
     (0, :crash(:tokyo)),
     (0, :crash(:nairobi)),
-    (0, :make(:lisbon, append("title"))),
+    (0, :type_in(:lisbon, append("title"))),
   ]
 
   var time: Size = 1
@@ -159,7 +160,7 @@ test "a majority settles an edit, however often it has been taken over" {
 }
 
 test "a run gives up 1,000 round trips after the last edit was settled, and no sooner" {
-  events = List.filled_by(10, n => Event { time: 0, action: :make(:tokyo, append("{n}")) })
+  events = List.filled_by(10, n => Event { time: 0, action: :type_in(:tokyo, append("{n}")) })
   var longest_run = 0
   for seed in 0..20 {
     var settled = 0, settled_at = 0
@@ -182,7 +183,8 @@ test "on a sound network no edit becomes a blank, whatever the delay" (
   seed: Int,
   max_delay: network.Delay,
 ) {
-  events = List.filled_by(12, n => (Size(n * 7), Action.make(Office.all[n % 3], append("title"))))
+  events =
+    List.filled_by(12, n => (Size(n * 7), Action.type_in(Office.all[n % 3], append("title"))))
   expect play(events, Conditions { seed, max_delay }).titles().all(title => title.size == 12)
 }
 
@@ -234,9 +236,9 @@ fn story_of(moves: Moves, uses_outbox: Bool = false) -> Story {
   for at, (pause, move) in moves {
     time += pause
     action: Action = match move {
-      :write(office, name) => :make(office, append(name.name, "<{at}>"))
+      :write(office, name) => :type_in(office, append(name.name, "<{at}>"))
       :rename(office, a, b) =>
-        :make(office, Edit { keys: [a.name, b.name], change: :rename(">", ",{at}>") })
+        :type_in(office, Edit { keys: [a.name, b.name], change: :rename(">", ",{at}>") })
       :withdraw(office, name) if uses_outbox => :withdraw(office, name.name)
       :withdraw(_, _) => continue
       :crash(office) => :crash(office)
@@ -384,7 +386,7 @@ test "in a crowd of edits to one string, none overtakes one that came before it"
   var rng = random.new(each(1..=3))
   events = List.filled_by(150, _ => Event {
     time: rng.between(0, 1500),
-    action: :make(Office.all[rng.below(3)], append("title")),
+    action: :type_in(Office.all[rng.below(3)], append("title")),
   })
 
   done = watched(Story { events }, seed: 1, loss: each(0, 20), duplicates: 0, uses_outbox: false)
@@ -451,7 +453,7 @@ test "a majority finishes, though an office never comes back or a link stays cut
   lasting = mended(story).events.filter(event => match event.action {
     :restart(which) => not outage.has(:crash(which))
     :mend(a, b) => not outage.has(:cut(a, b)) and not outage.has(:cut(b, a))
-    :make(_, _) | :withdraw(_, _) | :crash(_) | :cut(_, _) => true
+    :type_in(_, _) | :withdraw(_, _) | :crash(_) | :cut(_, _) => true
   })
 
   events = lasting + outage.map(action => Event { time, action })
@@ -476,7 +478,7 @@ test "in a crowd of withdrawals, none that's reported takes effect, and no other
     invention.invent(invention.Recipe { seed, edits: 60, strings: 12, crashes: 2, cuts: 4 })
   var rng = random.new(seed)
   for event in copy story.events {
-    :make(office, content) = event.action else continue
+    :type_in(office, content) = event.action else continue
     for _ in 0..rng.below(3) {
       time = event.time + rng.between(0, 400)
       story.events.push(Event { time, action: :withdraw(office, content.keys[0]) })
@@ -491,8 +493,8 @@ test "in a crowd of withdrawals, none that's reported takes effect, and no other
 test "the offices on either side of a cut link hear of each other's edits through the third" {
   done = play([
     (0, :cut(:lisbon, :tokyo)),
-    (0, :make(:lisbon, append("title", "L"))),
-    (1000, :make(:tokyo, append("title", "T"))),
+    (0, :type_in(:lisbon, append("title", "L"))),
+    (1000, :type_in(:tokyo, append("title", "T"))),
   ])
 
   expect done.titles() == ["LT", "LT", "LT"]
@@ -521,7 +523,8 @@ test "with no loss, an edit stays itself if its author has a partner for two rou
 
 // How many of 600 edits become blanks, with no crash and no cut link.
 fn blanks_at(loss: Loss) -> Int {
-  events = List.filled_by(600, n => (Size(n * 30), Action.make(Office.all[n % 3], append("{n}"))))
+  events =
+    List.filled_by(600, n => (Size(n * 30), Action.type_in(Office.all[n % 3], append("{n}"))))
   done = play(events, Conditions { loss })
   done.cluster.made.count((id, _) => done.node(:lisbon).outcome(id) == :blank)
 }
