@@ -66,10 +66,20 @@ pub fn Cluster.deliver(edit self, envelope: Envelope) -> List<Envelope> {
   answers
 }
 
-pub fn Cluster.tick(edit self, office: Office, repeats: Bool) -> List<Envelope> {
+pub fn Cluster.tick(edit self, office: Office) -> List<Envelope> {
   claim @sent == old @sent + result and @follows(old self)
 
-  requests = @nodes[Int(office)].tick(repeats)
+  requests = @nodes[Int(office)].tick()
+  @sent = proof_only(@sent + requests)
+  proof agreements_stay_sound(old @nodes, @nodes, old @sent, office, none, requests)
+  proof asking_is_safe(old @nodes, @nodes, @made, old @sent, office, requests)
+  requests
+}
+
+pub fn Cluster.tick_for(edit self, office: Office, ids: [EditId]) -> List<Envelope> {
+  claim @sent == old @sent + result and @follows(old self)
+
+  requests = @nodes[Int(office)].tick_for(ids)
   @sent = proof_only(@sent + requests)
   proof agreements_stay_sound(old @nodes, @nodes, old @sent, office, none, requests)
   proof asking_is_safe(old @nodes, @nodes, @made, old @sent, office, requests)

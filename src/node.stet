@@ -39,15 +39,13 @@ pub type Node {
   drafts: Map<EditId, Draft> = Map(),
   // The last state of each draft that there has been.
   pub readonly drafted: ProofOnly<SpecMap<EditId, Draft>> = proof_only(SpecMap()),
-  // The drafts that it has given up for a withdrawal.
-  pub readonly given_up: ProofOnly<List<EditId>> = proof_only([]),
+  // The drafts that it has given up for a withdrawal, in order.
+  pub readonly given_up: List<EditId> = [],
   // There's one for each known edit.
   agreements: Map<EditId, Agreement> = Map(),
   ticks: Size = 0,
   // The known edits that aren't settled here, each with what `ticks` was at the last news of it.
   pub readonly unsettled: Map<EditId, Size> = Map(),
-  // Those that it had no request out for after its last tick, and any that it has given up since.
-  unasked: List<EditId> = [],
   pub readonly schedule: Schedule = Schedule(),
   pub readonly catalog: Catalog,
   // The text that it started with, and the outcomes that it has run since.
@@ -130,18 +128,11 @@ pub fn Node.has_proposed(self, id: EditId) -> Bool {
 pub fn Node.give_up(edit self, id: EditId) {
   proved require @drafted.has(id) and not @has_proposed(id)
 
-  claim identical(self, Node {
-    ..old self,
-    drafts: @drafts,
-    given_up: @given_up,
-    unasked: @unasked,
-  })
-
+  claim identical(self, Node { ..old self, drafts: @drafts, given_up: @given_up })
   claim @given_up == old @given_up + [id] and @has_moved_on(old self)
 
   _ = @drafts.swap_remove(id)
-  @unasked.push(id)
-  @given_up = proof_only(@given_up + [id])
+  @given_up.push(id)
 }
 
 pub fn Node.receive(edit self, from: Office, message: Message) -> List<Envelope> {
@@ -166,16 +157,19 @@ pub fn Node.receive(edit self, from: Office, message: Message) -> List<Envelope>
 // Repeats what may have been lost, and takes over the edits that have gone quiet. That's also how
 // an office catches up, since one that has settled an edit answers a takeover with the outcome.
 // Ticks should be about one round trip apart. If they aren't, more edits become blanks.
-//
-// Without `repeats`, it spends no time on the edits that it has a request out for. That misses no
-// takeover, so long as it hasn't got a message or crashed since its last tick.
-pub fn Node.tick(edit self, repeats: Bool = true) -> List<Envelope> {
+pub fn Node.tick(edit self) -> List<Envelope> {
+  claim @has_moved_on(old self) and @may_send(result)
+  claim @keeps_findings(old self) and @only_asks(result)
+
+  @tick_for(@unsettled.keys())
+}
+
+// A tick that checks just these unsettled edits.
+pub fn Node.tick_for(edit self, ids: [EditId]) -> List<Envelope> {
   claim @has_moved_on(old self) and @may_send(result)
   claim @keeps_findings(old self) and @only_asks(result)
 
   @ticks += 1
-  ids = if repeats { @unsettled.keys() } else { copy @unasked }
-  @unasked.clear()
   var sent = @to_others(:heartbeat(@known))
   for id in ids {
     invariant @has_moved_on(old self) and @may_send(sent)
@@ -183,16 +177,11 @@ pub fn Node.tick(edit self, repeats: Bool = true) -> List<Envelope> {
     spec before = self
     requests = @chase(id)
     proof moves_join(old self, before, self, sent)
-    if requests.is_empty() and not @has_request_out(id) { @unasked.push(id) }
     sent.append(requests)
   }
 
   sent
 }
-
-// Just after a tick, whether it has a request out for each unsettled edit. Until it gets a message
-// or crashes, its ticks then only repeat those.
-pub fn Node.is_only_repeating(self) -> Bool { @unasked.is_empty() }
 
 pub fn Node.crash(edit self) {
   claim @has_moved_on(old self)
@@ -214,7 +203,8 @@ pub fn Node.crash(edit self) {
   }
 }
 
-fn Node.has_request_out(self, id: EditId) -> Bool {
+// Whether it's waiting for answers about an unsettled edit. If so, a tick only asks for them again.
+pub fn Node.has_request_out(self, id: EditId) -> Bool {
   @drafts.has(id) or @agreements[id].request() is not none
 }
 

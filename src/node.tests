@@ -222,35 +222,12 @@ test "an edit stays itself though any four of the messages about it are lost" {
   for node in studio.nodes { expect node.outcome(tokyo(1)) is some(:itself(_)) }
 }
 
-// All that can happen to an office that stays up and hears nothing.
-type Lull = tick | make | give_up_last
+// These two let pauses.tests look inside a node.
 
-test "an office that doesn't repeat its requests still takes each edit over at the same tick" (
-  heard_of: u8,
-  lulls: List<Lull>,
-) {
-  var loud = Node(:lisbon, Catalog {})
-  _ = loud.receive(:tokyo, :heartbeat([0, 0, heard_of % 3]))
-  _ = loud.make(append("title"), 0)
-  _ = loud.tick()
-  var quiet = copy loud
-  for lull in lulls + List.filled(10, Lull.tick) {
-    match lull {
-      :tick => {
-        _ = loud.tick()
-        _ = quiet.tick(repeats: false)
-        expect quiet.is_only_repeating()
-          == loud.unsettled.all((id, _) => loud.drafts.has(id) or loud.agreements[id].round() > 0)
-      }
-      :make => expect quiet.make(append("title"), 0) == loud.make(append("title"), 0)
-      :give_up_last => {
-        loud.give_up(lisbon(loud.known[0]))
-        quiet.give_up(lisbon(quiet.known[0]))
-      }
-    }
+pub fn requests(node: Node) -> List<(EditId, agreement.Send?)> {
+  node.agreements.map((id, state) => (id, state.request()))
+}
 
-    for id, state in loud.agreements { expect quiet.agreements[id].request() == state.request() }
-  }
-
-  expect quiet.tick() == loud.tick()
+pub fn has_nothing_to_take_over(node: Node) -> Bool {
+  node.unsettled.all((id, _) => node.drafts.has(id) or node.agreements[id].round() > 0)
 }

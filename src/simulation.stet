@@ -8,6 +8,7 @@ import ./network { Conditions, Network }
 import ./node { Envelope, Node, patience }
 import ./offices { EditId, Office }
 import ./outbox { Outbox, Typed }
+import ./pauses { Pauses }
 import ./story { Action, Event, Story }
 
 // After this many ticks in which nothing is settled anywhere, the offices are taken to be stuck,
@@ -18,10 +19,6 @@ const max_idle_ticks = 1000
 claim every office: Office {
   every round: Size { 2 * patience(office, round) < max_idle_ticks }
 }
-
-// Any outage ends an office's pause, and it then repeats every request, in case one that's down
-// restarts in time to get it. After this many pauses in a row, that isn't worth the cost.
-const max_pauses_to_repeat = 50
 
 // Only an outbox's makings are steps of their own. With no outbox, an edit is made as it's acted.
 pub type Step = acted(Action) | delivered(Envelope) | made(EditId, Edit)
@@ -42,10 +39,7 @@ pub type Simulation {
   pub readonly refused: List<Event> = [],
   pub readonly withdrawals: List<Withdrawal> = [],
   pub readonly now: Int = 0,
-  // The offices that would only repeat their requests to nobody, and so aren't ticked.
-  paused: Set<Office> = Set(),
-  // How often each has been paused since it last had company at a tick, got a message or crashed.
-  pauses: [Size; 3] = [0; 3],
+  pub readonly pauses: Pauses = Pauses(),
   next_tick: Int = 0,
   idle_ticks: Size = 0,
 }
@@ -128,7 +122,7 @@ pub fn Simulation.can_talk(self, a: Office, b: Office) -> Bool {
 }
 
 fn Simulation.offices_at_work(self) -> List<Office> {
-  @offices_up().filter(office => not @paused.has(office))
+  @offices_up().filter(office => not @pauses.is_paused(office))
 }
 
 // Whether these offices have all settled every edit that any of them has heard of.
@@ -156,20 +150,14 @@ fn Simulation.tick(edit self) {
   @idle_ticks += 1
   for office in @offices_at_work() {
     is_alone = not Office.all.any(other => @can_talk(office, other))
-    if not is_alone { @pauses[Int(office)] = 0 }
-    @send(@cluster.tick(office, repeats: @pauses[Int(office)] < max_pauses_to_repeat))
-    if is_alone and @node(office).is_only_repeating() {
-      @paused.add(office)
-      @pauses[Int(office)] += 1
-    }
+    @send(@pauses.tick(edit @cluster, office, is_alone))
   }
 }
 
 fn Simulation.deliver<E>(edit self, watch: fn(Simulation, Step) fails E) {
   envelope = @network.deliver() else panic("a message was due")
   if @down.has(envelope.to) { return }
-  @paused.swap_remove(envelope.to)
-  @pauses[Int(envelope.to)] = 0
+  @pauses.note_message(envelope.to)
   settled_before = @node(envelope.to).schedule.committed.size
   answers = @cluster.deliver(envelope)
   if @node(envelope.to).schedule.committed.size > settled_before { @idle_ticks = 0 }
@@ -214,7 +202,7 @@ fn Simulation.make_entry(edit self, office: Office, at: Size) -> EditId {
 fn Simulation.act(edit self, place: Size, event: Event) {
   @now = event.time
   @idle_ticks = 0
-  if event.action is :crash(_) | :restart(_) | :cut(_, _) | :mend(_, _) { @paused.clear() }
+  @pauses.note_action(event.action)
   match event.action {
     :type_in(office, content) if @uses_outbox =>
       @outboxes[Int(office)].add(Typed { place, time: event.time, content })
@@ -223,7 +211,6 @@ fn Simulation.act(edit self, place: Size, event: Event) {
     :withdraw(office, key) => @withdraw(event.time, office, key)
     :crash(office) => {
       @down.add(office)
-      @pauses[Int(office)] = 0
       @cluster.crash(office)
     }
     :restart(office) => @down.swap_remove(office)

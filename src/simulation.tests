@@ -7,7 +7,7 @@ import ./edits { Catalog, conflict }
 import ./helpers { append, lisbon, tokyo }
 import ./invention
 
-fn play(
+pub fn play(
   events: [(Size, Action)],
   conditions: Conditions = Conditions {},
   uses_outbox: Bool = false,
@@ -16,8 +16,9 @@ fn play(
   run(story, conditions, (_, _) => {}, uses_outbox)
 }
 
-fn Simulation.titles(self) -> List<Text> {
-  @cluster.nodes.map(node => copy node.catalog.texts.get("title") else "")
+// Each office's text for the key `title`.
+pub fn titles(done: Simulation) -> List<Text> {
+  done.cluster.nodes.map(node => copy node.catalog.texts.get("title") else "")
 }
 
 test "events happen in order of time, however far apart" {
@@ -27,7 +28,7 @@ test "events happen in order of time, however far apart" {
     (0, :type_in(:tokyo, append("title", "b"))),
   ])
 
-  expect done.titles() == ["abc", "abc", "abc"]
+  expect titles(done) == ["abc", "abc", "abc"]
 }
 
 test "an office that's down makes no edits, and catches up when it restarts" {
@@ -37,16 +38,16 @@ test "an office that's down makes no edits, and catches up when it restarts" {
     (2, :type_in(:lisbon, append("title", "L"))),
   ]
 
-  expect play(events).titles() == ["L", "L", ""]
+  expect titles(play(events)) == ["L", "L", ""]
   expect play(events).refused.size == 1
-  expect play(events + [(9000, :restart(:tokyo))]).titles() == ["L", "L", "L"]
+  expect titles(play(events + [(9000, :restart(:tokyo))])) == ["L", "L", "L"]
 }
 
 test "an edit that's held at the latest time that a script may give is made after it" {
   events =
     ["a", "b"].map(ending => (Size(1 << 56), Action.type_in(:tokyo, append("title", ending))))
   done = play(events, uses_outbox: true)
-  expect done.titles() == ["ab", "ab", "ab"]
+  expect titles(done) == ["ab", "ab", "ab"]
   expect done.node(:lisbon).schedule.committed[tokyo(2)].time > 1 << 56
 }
 
@@ -69,7 +70,7 @@ test "an outbox makes an edit again however often it becomes a blank" {
 
   done = play(events + [(9000, :restart(:nairobi))], Conditions { max_delay: 1 }, uses_outbox: true)
   expect done.outbox(:tokyo).remade.size == 30
-  expect done.titles() == ["ab", "ab", "ab"]
+  expect titles(done) == ["ab", "ab", "ab"]
 }
 
 test "a run ends with no majority, and goes on if one comes back" {
@@ -80,62 +81,7 @@ test "a run ends with no majority, and goes on if one comes back" {
   ]
 
   expect play(events).node(:lisbon).unsettled.keys() == [lisbon(1)]
-  expect play(events + [(1 << 40, :mend(:lisbon, :nairobi))]).titles() == ["L", "L", ""]
-}
-
-test "an office that's alone takes over what it hears of, even after its ticks have paused" (
-  seed: Int,
-) {
-  events: List<(Size, Action)> = [
-    (0, :crash(:nairobi)),
-    (0, :type_in(:lisbon, append("title"))),
-    (0, :crash(:lisbon)),
-    (0, :type_in(:tokyo, append("help"))),
-  ]
-
-  done = play(events, Conditions { seed })
-  expect done.now < 2000
-
-  var node = copy done.node(:tokyo)
-  _ = node.tick()  // It takes two to repeat a request.
-  expect node.tick().any(sent => sent.message == :agree(lisbon(1), :prepare(5)))
-}
-
-test "a making that's given up while its office's ticks are paused becomes a blank later" {
-  events: List<(Size, Action)> = [
-    (0, :crash(:lisbon)),
-    (0, :crash(:nairobi)),
-    (0, :type_in(:tokyo, append("title"))),
-    (9000, :withdraw(:tokyo, "title")),
-  ]
-
-  expect play(events, uses_outbox: true).now == 9000
-  done = play(events + [(20_000, :restart(:lisbon))], uses_outbox: true)
-  expect done.offices_up().all(office => done.node(office).outcome(tokyo(1)) == :blank)
-}
-
-// Tokyo edits alone, and is paused so often before 20,000 that it stops repeating its request.
-fn long_alone() -> List<(Size, Action)> {
-  start: List<(Size, Action)> = [
-    (0, :crash(:lisbon)),
-    (0, :crash(:nairobi)),
-    (0, :type_in(:tokyo, append("title"))),
-  ]
-
-  start + List.filled_by(60, n => (Size(n * 300), Action.cut(:lisbon, :nairobi)))
-}
-
-test "an office that was long alone repeats its requests once it has company" {
-  expect play(long_alone()).pauses[Int(Office.tokyo)] > max_pauses_to_repeat
-  expect play(long_alone() + [(20_000, :restart(:lisbon))]).titles() == ["!", "", "!"]
-}
-
-test "an office that was long alone takes its own edit over after a crash or a withdrawal" {
-  stop = each(Action.crash(:tokyo), Action.withdraw(:tokyo, "title"))
-  done = play(long_alone() + [(20_000, stop), (21_000, :restart(:tokyo))], uses_outbox: true)
-  var node = copy done.node(:tokyo)
-  _ = node.tick()  // It takes two to repeat a request.
-  expect node.tick().any(sent => sent.message == :agree(tokyo(1), :prepare(5)))
+  expect titles(play(events + [(1 << 40, :mend(:lisbon, :nairobi))])) == ["L", "L", ""]
 }
 
 // Lisbon is alone with an abandoned edit, and crashes just after each time that it takes it over.
@@ -185,7 +131,7 @@ test "on a sound network no edit becomes a blank, whatever the delay" (
 ) {
   events =
     List.filled_by(12, n => (Size(n * 7), Action.type_in(Office.all[n % 3], append("title"))))
-  expect play(events, Conditions { seed, max_delay }).titles().all(title => title.size == 12)
+  expect titles(play(events, Conditions { seed, max_delay })).all(title => title.size == 12)
 }
 
 // No story makes offices disagree, so this hands them commits that nobody sent, and that depend on
@@ -206,7 +152,7 @@ test "the audit finds the one office that ran two appends in the opposite order"
     }
   }
 
-  expect done.titles()[Int(odd)] == "T1L1" and done.titles().count(title => title == "L1T1") == 2
+  expect titles(done)[Int(odd)] == "T1L1" and titles(done).count(title => title == "L1T1") == 2
   if each(false, true) { done.down.add(odd) }
   expect audit.faults(done)
     == pairs.map(pair => "{pair} disagree on the order of the edits to title")
@@ -497,7 +443,7 @@ test "the offices on either side of a cut link hear of each other's edits throug
     (1000, :type_in(:tokyo, append("title", "T"))),
   ])
 
-  expect done.titles() == ["LT", "LT", "LT"]
+  expect titles(done) == ["LT", "LT", "LT"]
 }
 
 test "with no loss, an edit stays itself if its author has a partner for two round trips" (
