@@ -1,3 +1,4 @@
+import ./edit_graph { Vertex }
 import ./helpers { append, lisbon, nairobi, rename_in, tokyo }
 
 // The three nodes, and the messages between them, which a test delivers by hand.
@@ -27,7 +28,7 @@ test "edits to different strings depend on nothing, and need only one other offi
   studio.make(:nairobi, append("help"))
   studio.deliver_where(envelope => envelope.to != :tokyo)
   for node in studio.nodes[..2] {
-    free = schedule.Vertex { time: 0, dependencies: [] }
+    free = Vertex { time: 0, dependencies: [] }
     expect node.schedule.committed == Map.of_pairs([(lisbon(1), free), (nairobi(1), free)])
     expect node.catalog.texts.get("title") == "!" and node.catalog.texts.get("help") == "!"
   }

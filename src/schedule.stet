@@ -7,11 +7,9 @@ part proofs/schedule
 
 import graph
 import ./cycles
+import ./edit_graph { EditGraph, Ran, Vertex, depends_on, is_closed, reaches }
 import ./offices { EditId }
 import ./search { Search }
-
-// A committed edit, with the time at which it was made.
-pub data Vertex { time: Int, dependencies: List<EditId> }
 
 type Waiters = Map<EditId, List<EditId>>
 
@@ -19,9 +17,8 @@ type Waiters = Map<EditId, List<EditId>>
 pub type Causes = Map<EditId, EditId>
 
 pub type Schedule {
-  pub readonly committed: Map<EditId, Vertex> = Map(),
-  // The edits that have run, in order, each with the number of its group.
-  pub readonly ran: Map<EditId, Size> = Map(),
+  pub readonly committed: EditGraph = Map(),
+  pub readonly ran: Ran = Map(),
   // For an edit that isn't committed, the edits that were last found to be waiting for it.
   waiters: Waiters = Map(),
   search: Search = Search(),

@@ -1,10 +1,7 @@
 // Finds what a committed edit is waiting for. It keeps notes on the edits that haven't run, so that
 // one search doesn't repeat the work of another.
+import ./edit_graph { EditGraph, Ran, reaches }
 import ./offices { EditId }
-import ./schedule { Graph, reaches }
-
-// The edits that have run, as a Schedule keeps them.
-pub type Ran = Map<EditId, Size>
 
 pub type Search {
   // How far each edit's list of dependencies is known to be committed.
@@ -14,7 +11,7 @@ pub type Search {
   leads: Map<EditId, EditId> = Map(),
 }
 
-pub spec fn Search.leads_are_real(self, committed: Graph) -> Bool {
+pub spec fn Search.leads_are_real(self, committed: EditGraph) -> Bool {
   every id, lead in @leads { reaches(committed, id, lead) }
 }
 
@@ -27,7 +24,7 @@ data Branch { time: Int, id: EditId }
 fn is_newer(a: Branch, b: Branch) -> Bool { a.time > b.time }
 
 // An edit that `id` depends on, directly or not, and that isn't committed.
-pub fn Search.missing_for(edit self, committed: Graph, ran: Ran, id: EditId) -> EditId? {
+pub fn Search.missing_for(edit self, committed: EditGraph, ran: Ran, id: EditId) -> EditId? {
   proved require @leads_are_real(committed)
 
   claim @leads_are_real(committed) and is_missing(committed, id, result)
@@ -69,7 +66,7 @@ pub fn Search.missing_for(edit self, committed: Graph, ran: Ran, id: EditId) -> 
 }
 
 // What an edit is waiting for, if its own list or its lead says.
-fn Search.recall(edit self, committed: Graph, ran: Ran, id: EditId) -> EditId? {
+fn Search.recall(edit self, committed: EditGraph, ran: Ran, id: EditId) -> EditId? {
   proved require @leads_are_real(committed)
 
   claim @leads_are_real(committed) and is_missing(committed, id, result)
@@ -80,7 +77,7 @@ fn Search.recall(edit self, committed: Graph, ran: Ran, id: EditId) -> EditId? {
 }
 
 // The first edit in this one's own list that isn't committed.
-fn Search.first_uncommitted(edit self, committed: Graph, ran: Ran, id: EditId) -> EditId? {
+fn Search.first_uncommitted(edit self, committed: EditGraph, ran: Ran, id: EditId) -> EditId? {
   claim is_missing(committed, id, result)
 
   edit at = @checked.get_or_insert(id, 0)
@@ -95,7 +92,7 @@ fn Search.first_uncommitted(edit self, committed: Graph, ran: Ran, id: EditId) -
 
 // Follows leads from an edit to their end, and returns that if it isn't committed. Each edit on the
 // way then leads straight there.
-fn Search.follow_leads(edit self, committed: Graph, id: EditId) -> EditId? {
+fn Search.follow_leads(edit self, committed: EditGraph, id: EditId) -> EditId? {
   proved require @leads_are_real(committed)
 
   claim @leads_are_real(committed) and is_missing(committed, id, result)
@@ -124,7 +121,7 @@ pub fn Search.forget(edit self, ids: [EditId]) {
 }
 
 // If an edit was found, it isn't committed, and `id` depends on it, directly or not.
-pub spec fn is_missing(committed: Graph, id: EditId, found: EditId?) -> Bool {
+pub spec fn is_missing(committed: EditGraph, id: EditId, found: EditId?) -> Bool {
   if found is some(missing) {
     not committed.has(missing) and reaches(committed, id, missing)
   } else {

@@ -1,8 +1,6 @@
 // Proves what follows from the claims on a Schedule, in whatever order its edits were committed.
 part of schedule
 
-pub type Graph = Map<EditId, Vertex>
-
 // Nothing runs until all that it depends on, along a path of any length, is committed.
 pub proof fn waits_for_every_dependency(schedule: Schedule, path: [EditId]) {
   require path.size > 0 and schedule.ran.has(path[0])
@@ -70,31 +68,11 @@ pub spec fn Schedule.ran_before(self, first: EditId, second: EditId) -> Bool {
   @ran.keys().find(first) is some(i) and @ran.keys().find(second) is some(j) and i < j
 }
 
-spec fn depends_on(graph: Graph, id: EditId, other: EditId) -> Bool {
-  graph.get(id) is some(vertex) and vertex.dependencies.has(other)
-}
-
 // The edit is committed and hasn't run, and all that it depends on has run or is in the group.
 spec fn Schedule.waits_only_for(self, id: EditId, group: [EditId]) -> Bool {
   not @ran.has(id)
     and @committed.get(id) is some(vertex)
     and every need in vertex.dependencies { @ran.has(need) or group.has(need) }
-}
-
-// The set has all the known dependencies of each of its edits.
-spec fn is_closed(graph: Graph, set: SpecSet<EditId>) -> Bool {
-  every id: EditId {
-    every other: EditId {
-      if set.has(id) and depends_on(graph, id, other) { set.has(other) }
-    }
-  }
-}
-
-// There's a path from `id` to `other`, so no closed set has the first without the second.
-pub spec fn reaches(graph: Graph, id: EditId, other: EditId) -> Bool {
-  every set: SpecSet<EditId> {
-    if is_closed(graph, set) and set.has(id) { set.has(other) }
-  }
 }
 
 spec fn waits(waiters: Waiters, id: EditId, cause: EditId) -> Bool {
@@ -105,7 +83,7 @@ spec fn is_filed(waiters: Waiters, id: EditId) -> Bool {
   any cause: EditId { waits(waiters, id, cause) }
 }
 
-spec fn waits_are_real(graph: Graph, waiters: Waiters) -> Bool {
+spec fn waits_are_real(graph: EditGraph, waiters: Waiters) -> Bool {
   every id: EditId {
     every cause: EditId {
       if waits(waiters, id, cause) { not graph.has(cause) and reaches(graph, id, cause) }
@@ -113,17 +91,17 @@ spec fn waits_are_real(graph: Graph, waiters: Waiters) -> Bool {
   }
 }
 
-spec fn causes_are_real(graph: Graph, causes: Causes) -> Bool {
+spec fn causes_are_real(graph: EditGraph, causes: Causes) -> Bool {
   every id, cause in causes { not graph.has(cause) and reaches(graph, id, cause) }
 }
 
-spec fn is_cycle(graph: Graph, group: [EditId]) -> Bool {
+spec fn is_cycle(graph: EditGraph, group: [EditId]) -> Bool {
   every a in group {
     every b in group { reaches(graph, a, b) }
   }
 }
 
-spec fn groups_are_cycles(graph: Graph, ran: Map<EditId, Size>) -> Bool {
+spec fn groups_are_cycles(graph: EditGraph, ran: Ran) -> Bool {
   every a: EditId {
     every b: EditId {
       if ran.has(a) and ran.get(a) == ran.get(b) { reaches(graph, a, b) }
@@ -132,7 +110,7 @@ spec fn groups_are_cycles(graph: Graph, ran: Map<EditId, Size>) -> Bool {
 }
 
 // In a cycle, `a` runs before `b`: it was made earlier, or at the same time and has the lower id.
-pub spec fn goes_first(graph: Graph, a: EditId, b: EditId) -> Bool {
+pub spec fn goes_first(graph: EditGraph, a: EditId, b: EditId) -> Bool {
   graph.get(a) is some(first)
     and graph.get(b) is some(second)
     and (first.time < second.time or (first.time == second.time and a.rank() < b.rank()))
@@ -140,7 +118,7 @@ pub spec fn goes_first(graph: Graph, a: EditId, b: EditId) -> Bool {
 
 // The edits are in order of their groups' numbers, and then of their times. A group's number is the
 // position of its first edit, so a new group's is higher than any before it.
-spec fn is_in_order(graph: Graph, ran: [MapEntry<EditId, Size>]) -> Bool {
+spec fn is_in_order(graph: EditGraph, ran: [MapEntry<EditId, Size>]) -> Bool {
   every j in 0..ran.size {
     ran[j].value <= j and every i in 0..j {
       ran[i].value < ran[j].value
