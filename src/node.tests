@@ -101,7 +101,7 @@ test "an edit that's abandoned while it gathers becomes a blank, and frees what 
   studio.nodes[0].crash()
   studio.make(:tokyo, append("title", "T"))
   studio.wait([:nairobi, :tokyo], ticks: 1)
-  expect studio.nodes[2].schedule.causes().get(tokyo(1)) == lisbon(1)
+  expect studio.nodes[2].schedule.waiting().get(tokyo(1)) == lisbon(1)
 
   studio.wait([:nairobi, :tokyo])
   expect studio.nodes[2].catalog.texts.get("title") == "T"

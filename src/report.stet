@@ -113,8 +113,8 @@ fn office_section(node: Node, is_down: Bool) -> Text {
   groups = node.schedule.groups()
     .map(group => if group.size > 1 { "({spaced(group)})" } else { spaced(group) })
 
-  causes = node.schedule.causes()
-  waiting = causes.keys().sorted_by(id => id.rank()).map(id => "{id} for {causes[id]}")
+  missing = node.schedule.waiting()
+  waiting = missing.keys().sorted_by(id => id.rank()).map(id => "{id} for {missing[id]}")
   unsettled = node.unsettled.keys().sorted_by(id => id.rank()).map(id => "{id}")
   texts = node.catalog.texts.keys()
     .sorted()

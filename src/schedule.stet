@@ -9,17 +9,17 @@ import graph
 import ./cycles
 import ./edit_graph { EditGraph, Ran, Vertex, depends_on, is_closed, reaches }
 import ./offices { EditId }
-import ./search { Search }
+import ./search { Missing, Search }
 
+// For each missing edit, the edits that are filed as waiting for it.
 type Waiters = Map<EditId, List<EditId>>
-
-// For edits that are waiting, an uncommitted edit that each depends on, directly or not.
-pub type Causes = Map<EditId, EditId>
 
 pub type Schedule {
   pub readonly committed: EditGraph = Map(),
   pub readonly ran: Ran = Map(),
-  // For an edit that isn't committed, the edits that were last found to be waiting for it.
+  // These two answer opposite questions. `waiters` says which edits to look at again when one is
+  // committed, so it has every waiting edit, and is never out of date. The search's notes say what
+  // a given edit is missing. They may be stale, and it mends them only as it comes across them.
   waiters: Waiters = Map(),
   search: Search = Search(),
 }
@@ -37,7 +37,7 @@ pub type Schedule {
 // isn't a claim on the type, since it's false while `commit` is calling its helpers.
 pub spec fn Schedule.is_prompt(self) -> Bool {
   opaque
-  waits_are_real(@committed, @waiters) and @search.leads_are_real(@committed) and every id: EditId {
+  waits_are_real(@committed, @waiters) and @search.notes_are_true(@committed) and every id: EditId {
     if @committed.has(id) { @ran.has(id) or is_filed(@waiters, id) }
   }
 }
@@ -84,7 +84,7 @@ pub fn Schedule.commit(edit self, id: EditId, time: Int, dependencies: [EditId])
   var ready = List<EditId>()
   for at, candidate in candidates {
     invariant @ran.keys() == (old @ran).keys() + ready
-    invariant @search.leads_are_real(@committed)
+    invariant @search.notes_are_true(@committed)
     invariant waits_are_real(@committed, @waiters)
     invariant every other: EditId {
       if @committed.has(other) {
@@ -106,10 +106,10 @@ pub fn Schedule.commit(edit self, id: EditId, time: Int, dependencies: [EditId])
 }
 
 fn wait_for(edit waiters: Waiters, missing: EditId, take ids: List<EditId>) {
-  claim every cause: EditId {
+  claim every other: EditId {
     every id: EditId {
-      waits(waiters, id, cause)
-        == (waits(old waiters, id, cause) or (cause == missing and (old ids).has(id)))
+      waits(waiters, id, other)
+        == (waits(old waiters, id, other) or (other == missing and (old ids).has(id)))
     }
   }
 
@@ -214,30 +214,30 @@ pub fn Schedule.groups(self) -> List<List<EditId>> {
   @ran.keys().chunks_by(id => @ran[id]).map(group => copy group)
 }
 
-// Each committed edit that hasn't run, with an edit that it's waiting for.
-pub fn Schedule.causes(self) -> Causes {
+// Each committed edit that hasn't run, with an edit that it's missing.
+pub fn Schedule.waiting(self) -> Missing {
   proved require @is_prompt()
 
-  claim causes_are_real(@committed, result)
+  claim are_missing(@committed, result)
   claim every id, _ in @committed { @ran.has(id) or result.has(id) }
 
-  var causes = Causes()
-  for cause, ids in @waiters {
+  var waiting = Missing()
+  for missing, ids in @waiters {
     invariant every id: EditId {
       every done: EditId {
-        if waits(@waiters, id, done) and not _rest.has(done) { causes.has(id) }
+        if waits(@waiters, id, done) and not _rest.has(done) { waiting.has(id) }
       }
     }
 
-    spec before = causes
+    spec before = waiting
     for at, id in ids {
       invariant every other: EditId {
-        if before.has(other) or ids[..at].has(other) { causes.has(other) }
+        if before.has(other) or ids[..at].has(other) { waiting.has(other) }
       }
 
-      causes[id] = cause
+      waiting[id] = missing
     }
   }
 
-  causes
+  waiting
 }

@@ -5,7 +5,7 @@ test "an edit waits for what it depends on indirectly, and others don't wait wit
   var schedule = Schedule {}
   expect schedule.commit(lisbon(1), 0, [nairobi(1)]) == []
   expect schedule.commit(nairobi(1), 0, [tokyo(1)]) == []
-  expect schedule.causes().get(lisbon(1)) == tokyo(1)
+  expect schedule.waiting().get(lisbon(1)) == tokyo(1)
   expect schedule.commit(lisbon(2), 0, []) == [lisbon(2)]
   expect schedule.commit(tokyo(1), 0, []) == [tokyo(1), nairobi(1), lisbon(1)]
 }
@@ -97,9 +97,9 @@ test "any graph, committed in any order, runs as a plain model says" (
       expect order.count(id => id == lisbon(a)) == if is_ready { 1 } else { 0 }
 
       // Until then it's said to be waiting, for an edit that it really lacks.
-      cause = schedule.causes().get(lisbon(a))
-      expect (cause is not none) == (committed.has(a) and not is_ready)
-      if cause is some(missing) {
+      found = schedule.waiting().get(lisbon(a))
+      expect (found is not none) == (committed.has(a) and not is_ready)
+      if found is some(missing) {
         expect reaches[a][missing.number] and not committed.has(missing.number)
       }
     }
@@ -114,7 +114,7 @@ test "any graph, committed in any order, runs as a plain model says" (
 }
 
 // Six edits are too few for what a search remembers to go far out of date.
-test "in a long tangle, each edit runs as soon as it can, and until then has a real cause" {
+test "in a long tangle, each edit runs as soon as it can, and until then names a missing one" {
   var rng = random.new(each(1..=10))
   spread = each(3, 10, 100)
   needs = List
@@ -124,13 +124,13 @@ test "in a long tangle, each edit runs as soon as it can, and until then has a r
   var schedule = Schedule {}
   for (_, arrival) in List.filled_by(60, n => (n + rng.below(spread), n)).sorted() {
     _ = schedule.commit(lisbon(arrival), rng.below(60), needs[arrival].map(n => lisbon(n)))
-    causes = schedule.causes()
+    waiting = schedule.waiting()
     for id, _ in schedule.committed {
       missing = graph
         .reachable([id], other => needs[other.number].map(n => lisbon(n)))
         .filter(other => not schedule.committed.has(other))
       expect schedule.ran.has(id) == missing.is_empty()
-      expect schedule.ran.has(id) or missing.has(causes[id])
+      expect schedule.ran.has(id) or missing.has(waiting[id])
     }
   }
 }

@@ -1,18 +1,24 @@
-// Finds what a committed edit is waiting for. It keeps notes on the edits that haven't run, so that
-// one search doesn't repeat the work of another.
+// Finds an edit that a committed one is missing: one that it depends on, directly or not, and that
+// isn't committed. It keeps notes on the edits that haven't run, so that one search doesn't repeat
+// the work of another.
+//
+// An edit may be missing several. Which is found shows in a report's `Ran` and `Waiting`.
 import ./edit_graph { EditGraph, Ran, reaches }
 import ./offices { EditId }
+
+// For each of some edits, one that it was found to be missing.
+pub type Missing = Map<EditId, EditId>
 
 pub type Search {
   // How far each edit's list of dependencies is known to be committed.
   checked: Map<EditId, Size> = Map(),
-  // What each edit was last found to be waiting for, which may have been committed since. An edit
-  // is always committed before its lead is, so leads never go round in a circle.
-  leads: Map<EditId, EditId> = Map(),
+  // What was missing may have been committed since, and have a note of its own. An edit is always
+  // committed before the one in its note, so notes never go round in a circle.
+  last_missing: Missing = Map(),
 }
 
-pub spec fn Search.leads_are_real(self, committed: EditGraph) -> Bool {
-  every id, lead in @leads { reaches(committed, id, lead) }
+pub spec fn Search.notes_are_true(self, committed: EditGraph) -> Bool {
+  every id, missing in @last_missing { reaches(committed, id, missing) }
 }
 
 pub fn Search.new() -> Search { Search {} }
@@ -23,35 +29,35 @@ data Branch { time: Int, id: EditId }
 // What's missing is usually recent, and an old edit's list leads there only by many steps.
 fn is_newer(a: Branch, b: Branch) -> Bool { a.time > b.time }
 
-// An edit that `id` depends on, directly or not, and that isn't committed.
+// An edit that `id` is missing, or none if it's ready to run.
 pub fn Search.missing_for(edit self, committed: EditGraph, ran: Ran, id: EditId) -> EditId? {
-  proved require @leads_are_real(committed)
+  proved require @notes_are_true(committed)
 
-  claim @leads_are_real(committed) and is_missing(committed, id, result)
+  claim @notes_are_true(committed) and is_missing(committed, id, result)
 
   if @recall(committed, ran, id) is some(missing) { return missing }
 
   // Each other edit that has been reached, with the one in whose list it was found.
   var listers = Map<EditId, EditId>(), branches = Heap<Branch>(), next = id
   loop {
-    invariant @leads_are_real(committed) and reaches(committed, id, next)
+    invariant @notes_are_true(committed) and reaches(committed, id, next)
     invariant every need, lister in listers { reaches(committed, lister, need) }
     invariant every branch in branches.items() { reaches(committed, id, branch.id) }
 
     for need in committed[next].dependencies {
-      invariant @leads_are_real(committed)
+      invariant @notes_are_true(committed)
       invariant every other, lister in listers { reaches(committed, lister, other) }
       invariant every branch in branches.items() { reaches(committed, id, branch.id) }
 
       if ran.has(need) or need == id or listers.has(need) { continue }
       listers[need] = next
       if @recall(committed, ran, need) is some(missing) {
-        // Every edit on the way here is waiting for it too.
+        // Every edit on the way here is missing it too.
         var step = need
         while listers.get(step) is some(lister) {
-          invariant @leads_are_real(committed) and reaches(committed, step, missing)
+          invariant @notes_are_true(committed) and reaches(committed, step, missing)
 
-          @leads[lister] = missing
+          @last_missing[lister] = missing
           step = lister
         }
 
@@ -65,14 +71,14 @@ pub fn Search.missing_for(edit self, committed: EditGraph, ran: Ran, id: EditId)
   }
 }
 
-// What an edit is waiting for, if its own list or its lead says.
+// What an edit is missing, if its own list or the notes say.
 fn Search.recall(edit self, committed: EditGraph, ran: Ran, id: EditId) -> EditId? {
-  proved require @leads_are_real(committed)
+  proved require @notes_are_true(committed)
 
-  claim @leads_are_real(committed) and is_missing(committed, id, result)
+  claim @notes_are_true(committed) and is_missing(committed, id, result)
 
-  missing = try (@first_uncommitted(committed, ran, id) else @follow_leads(committed, id))
-  @leads[id] = missing
+  missing = try (@first_uncommitted(committed, ran, id) else @follow_notes(committed, id))
+  @last_missing[id] = missing
   missing
 }
 
@@ -90,33 +96,33 @@ fn Search.first_uncommitted(edit self, committed: EditGraph, ran: Ran, id: EditI
   none
 }
 
-// Follows leads from an edit to their end, and returns that if it isn't committed. Each edit on the
-// way then leads straight there.
-fn Search.follow_leads(edit self, committed: EditGraph, id: EditId) -> EditId? {
-  proved require @leads_are_real(committed)
+// Follows `last_missing` from an edit to its end, and returns that if it isn't committed. Each note
+// on the way then points straight there.
+fn Search.follow_notes(edit self, committed: EditGraph, id: EditId) -> EditId? {
+  proved require @notes_are_true(committed)
 
-  claim @leads_are_real(committed) and is_missing(committed, id, result)
+  claim @notes_are_true(committed) and is_missing(committed, id, result)
 
   var trail = List<EditId>(), end = id
-  while @leads.get(end) is some(lead) {
+  while @last_missing.get(end) is some(missing) {
     invariant reaches(committed, id, end) and every step in trail { reaches(committed, step, end) }
 
     trail.push(end)
-    end = lead
+    end = missing
   }
 
-  for step in trail { @leads[step] = end }
+  for step in trail { @last_missing[step] = end }
 
   if committed.has(end) { none } else { end }
 }
 
 // Drops the notes on edits that have run.
 pub fn Search.forget(edit self, ids: [EditId]) {
-  claim every id, lead in @leads { (old @leads).get(id) == lead }
+  claim every id, missing in @last_missing { (old @last_missing).get(id) == missing }
 
   for id in ids {
     _ = @checked.swap_remove(id)
-    _ = @leads.swap_remove(id)
+    _ = @last_missing.swap_remove(id)
   }
 }
 

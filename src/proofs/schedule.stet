@@ -75,24 +75,24 @@ spec fn Schedule.waits_only_for(self, id: EditId, group: [EditId]) -> Bool {
     and every need in vertex.dependencies { @ran.has(need) or group.has(need) }
 }
 
-spec fn waits(waiters: Waiters, id: EditId, cause: EditId) -> Bool {
-  waiters.get(cause) is some(ids) and ids.has(id)
+spec fn waits(waiters: Waiters, id: EditId, missing: EditId) -> Bool {
+  waiters.get(missing) is some(ids) and ids.has(id)
 }
 
 spec fn is_filed(waiters: Waiters, id: EditId) -> Bool {
-  any cause: EditId { waits(waiters, id, cause) }
+  any missing: EditId { waits(waiters, id, missing) }
 }
 
 spec fn waits_are_real(graph: EditGraph, waiters: Waiters) -> Bool {
   every id: EditId {
-    every cause: EditId {
-      if waits(waiters, id, cause) { not graph.has(cause) and reaches(graph, id, cause) }
+    every missing: EditId {
+      if waits(waiters, id, missing) { not graph.has(missing) and reaches(graph, id, missing) }
     }
   }
 }
 
-spec fn causes_are_real(graph: EditGraph, causes: Causes) -> Bool {
-  every id, cause in causes { not graph.has(cause) and reaches(graph, id, cause) }
+spec fn are_missing(graph: EditGraph, waiting: Missing) -> Bool {
+  every id, missing in waiting { not graph.has(missing) and reaches(graph, id, missing) }
 }
 
 spec fn is_cycle(graph: EditGraph, group: [EditId]) -> Bool {
