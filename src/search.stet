@@ -29,6 +29,19 @@ data Branch { time: Int, id: EditId }
 // What's missing is usually recent, and an old edit's list leads there only by many steps.
 fn is_newer(a: Branch, b: Branch) -> Bool { a.time > b.time }
 
+// How far one search has got.
+data Walk {
+  start: EditId,
+  // Each other edit that has been reached, with the one in whose list it was found.
+  listers: Map<EditId, EditId> = Map(),
+  branches: Heap<Branch> = Heap(),
+}
+
+spec fn Walk.follows(self, committed: EditGraph) -> Bool {
+  (every need, lister in @listers { reaches(committed, lister, need) })
+    and every branch in @branches.items() { reaches(committed, @start, branch.id) }
+}
+
 // An edit that `id` is missing, or none if it's ready to run.
 pub fn Search.missing_for(edit self, committed: EditGraph, ran: Ran, id: EditId) -> EditId? {
   proved require @notes_are_true(committed)
@@ -36,38 +49,60 @@ pub fn Search.missing_for(edit self, committed: EditGraph, ran: Ran, id: EditId)
   claim @notes_are_true(committed) and is_missing(committed, id, result)
 
   if @recall(committed, ran, id) is some(missing) { return missing }
-
-  // Each other edit that has been reached, with the one in whose list it was found.
-  var listers = Map<EditId, EditId>(), branches = Heap<Branch>(), next = id
+  var walk = Walk { start: id }, next = id
   loop {
     invariant @notes_are_true(committed) and reaches(committed, id, next)
-    invariant every need, lister in listers { reaches(committed, lister, need) }
-    invariant every branch in branches.items() { reaches(committed, id, branch.id) }
+    invariant walk.start == id and walk.follows(committed)
 
-    for need in committed[next].dependencies {
-      invariant @notes_are_true(committed)
-      invariant every other, lister in listers { reaches(committed, lister, other) }
-      invariant every branch in branches.items() { reaches(committed, id, branch.id) }
+    if @search_list(committed, ran, edit walk, next) is some(missing) { return missing }
+    next = (try walk.branches.pop(is_newer)).id
+  }
+}
 
-      if ran.has(need) or need == id or listers.has(need) { continue }
-      listers[need] = next
-      if @recall(committed, ran, need) is some(missing) {
-        // Every edit on the way here is missing it too.
-        var step = need
-        while listers.get(step) is some(lister) {
-          invariant @notes_are_true(committed) and reaches(committed, step, missing)
+// Goes through an edit's list as far as the first dependency that's known to be missing something,
+// and returns what that is. The dependencies before it become branches of the walk.
+fn Search.search_list(
+  edit self,
+  committed: EditGraph,
+  ran: Ran,
+  edit walk: Walk,
+  lister: EditId,
+) -> EditId? {
+  proved require @notes_are_true(committed)
+  proved require walk.follows(committed) and reaches(committed, walk.start, lister)
 
-          @last_missing[lister] = missing
-          step = lister
-        }
+  claim @notes_are_true(committed) and is_missing(committed, walk.start, result)
+  claim walk.follows(committed)
 
-        return missing
-      }
+  for need in committed[lister].dependencies {
+    invariant @notes_are_true(committed) and walk.follows(committed)
 
-      branches.push(Branch { time: committed[need].time, id: need }, is_newer)
+    if ran.has(need) or need == walk.start or walk.listers.has(need) { continue }
+    walk.listers[need] = lister
+    if @recall(committed, ran, need) is some(missing) {
+      @note_way_back(committed, walk, need, missing)
+      return missing
     }
 
-    next = (try branches.pop(is_newer)).id
+    walk.branches.push(Branch { time: committed[need].time, id: need }, is_newer)
+  }
+
+  none
+}
+
+// Every edit on the walk's way to `end` is missing what that one is.
+fn Search.note_way_back(edit self, committed: EditGraph, walk: Walk, end: EditId, missing: EditId) {
+  proved require @notes_are_true(committed)
+  proved require walk.follows(committed) and reaches(committed, end, missing)
+
+  claim @notes_are_true(committed)
+
+  var step = end
+  while walk.listers.get(step) is some(lister) {
+    invariant @notes_are_true(committed) and reaches(committed, step, missing)
+
+    @last_missing[lister] = missing
+    step = lister
   }
 }
 
