@@ -32,7 +32,7 @@ pub fn Onlooker.see(edit self, now: Simulation, step: Step) {
   for id, _ in now.cluster.made {
     if step == :acted(:crash(id.author)) { @orphans.add(id) }
     if step is :acted(:withdraw(office, _))
-        and now.outbox(office).entries.any(entry => entry.stage == :withdrawn(id)) {
+        and now.outbox(office).entries.any(entry => entry.stage == :withdrawn(:given_up(id))) {
       @orphans.add(id)
     }
 

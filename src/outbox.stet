@@ -9,16 +9,19 @@ import ./offices { EditId }
 // An edit as the script gives it. `place` is its position in script order, across all offices.
 pub data Typed { place: Size, time: Size, content: Edit }
 
-// How far an edit has got, with its latest making.
+// How far an edit has got, with its latest making. The last two are the ways to leave the outbox.
 pub type Stage =
   | held
   | made(EditId)
-  | blanked(EditId)      // is about to be made again
-  | withdrawing(EditId)  // will be taken back if this making becomes a blank
-  | left(EditId)         // was settled as itself
-  | withdrawn(EditId?)   // was taken back, with the making that was given up for that, if any
+  | blanked(EditId)        // is about to be made again
+  | withdrawing(EditId)    // will be taken back if this making becomes a blank
+  | settled(EditId)        // was settled as itself
+  | withdrawn(LastMaking)  // was taken back
 
-pub fn Stage.is_in_outbox(self) -> Bool { self is not :left(_) and self is not :withdrawn(_) }
+// Why an edit that was taken back can never take effect.
+pub type LastMaking = never_made | given_up(EditId) | blank(EditId)
+
+pub fn Stage.is_in_outbox(self) -> Bool { self is not :settled(_) and self is not :withdrawn(_) }
 
 // The edits in the outbox that name a string form a queue, which is linked both ways so that one
 // can leave from the middle. An entry's links mean nothing once it has left.
@@ -59,7 +62,7 @@ pub type Outbox {
 
   // No edit is made before that's so.
   claim every at in 0..@entries.size {
-    @entries[at].stage is :held | :withdrawn(none) or is_free(@entries, at)
+    @entries[at].stage is :held | :withdrawn(:never_made) or is_free(@entries, at)
   }
 
   // Each making is of one entry, and is numbered after the last making of each that held it and
@@ -68,13 +71,13 @@ pub type Outbox {
     at < @entries.size and @entries[at].stage is not :held and every earlier in 0..at {
       if @entries[earlier].conflicts_with(@entries[at]) {
         @entries[earlier].stage is :withdrawn(_)
-          or (@entries[earlier].stage is :left(first) and first.number < id.number)
+          or (@entries[earlier].stage is :settled(first) and first.number < id.number)
       }
     }
   }
 
   claim every at in 0..@entries.size {
-    if @entries[at].stage is :made(id) | :blanked(id) | :withdrawing(id) | :left(id) {
+    if @entries[at].stage is :made(id) | :blanked(id) | :withdrawing(id) | :settled(id) {
       @origins.get(id) == at
     }
   }
@@ -159,9 +162,9 @@ pub fn Outbox.note_outcome(edit self, id: EditId, outcome: Outcome) {
   stage = copy @entries[at].stage
   if stage != :made(id) and stage != :withdrawing(id) { return }
   if outcome is :itself(_) {
-    @remove(at, :left(id))
+    @remove(at, :settled(id))
   } else if stage is :withdrawing(_) {
-    @remove(at, :withdrawn(none))
+    @remove(at, :withdrawn(:blank(id)))
   } else {
     @entries[at].stage = :blanked(id)
     @due.add(at)
@@ -186,17 +189,17 @@ pub fn Outbox.withdraw(edit self, at: Size, is_proposed: Bool) {
 
   claim @keeps_edits(old self) and @keeps_other_stages(old self, at)
   claim identical(@origins, old @origins) and @entries.size == (old @entries).size
-  claim @entries[at].stage
-    == if (old @entries)[at].stage is :made(id) {
-      if is_proposed { :withdrawing(id) } else { :withdrawn(id) }
-    } else {
-      :withdrawn(none)
-    }
+  claim @entries[at].stage == match (old @entries)[at].stage {
+    :made(id) => if is_proposed { :withdrawing(id) } else { :withdrawn(:given_up(id)) }
+    :blanked(id) => :withdrawn(:blank(id))
+    else => :withdrawn(:never_made)
+  }
 
   match copy @entries[at].stage {
     :made(id) if is_proposed => @entries[at].stage = :withdrawing(id)
-    :made(id) => @remove(at, :withdrawn(id))
-    else => @remove(at, :withdrawn(none))
+    :made(id) => @remove(at, :withdrawn(:given_up(id)))
+    :blanked(id) => @remove(at, :withdrawn(:blank(id)))
+    else => @remove(at, :withdrawn(:never_made))
   }
 }
 

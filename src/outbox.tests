@@ -65,7 +65,8 @@ test "a proposed edit holds the next until it's settled, and only a blank is tak
   outbox.withdraw(0, is_proposed: true)
   expect outbox.due_in_order() == [] and outbox.find_to_withdraw("title") is none
 
-  (outcome, stage) = each((itself(), Stage.left(tokyo(1))), (Outcome.blank, Stage.withdrawn(none)))
+  (outcome, stage) =
+    each((itself(), Stage.settled(tokyo(1))), (Outcome.blank, Stage.withdrawn(:blank(tokyo(1)))))
   outbox.note_outcome(tokyo(1), outcome)
   expect outbox.entries[0].stage == stage and outbox.due_in_order() == [1]
 }

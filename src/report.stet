@@ -93,7 +93,7 @@ fn outbox_rows(done: Simulation) -> List<List<Text>> {
       stage: Text = match entry.stage {
         :held => "held"
         :made(id) | :blanked(id) | :withdrawing(id) => "made as {id}"
-        :left(_) | :withdrawn(_) => continue
+        :settled(_) | :withdrawn(_) => continue
       }
 
       action = script.write_action(:type_in(office, entry.typed.content))

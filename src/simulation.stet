@@ -106,7 +106,7 @@ pub fn Simulation.verdict(self, withdrawal: Withdrawal) -> Verdict {
   content = entry.typed.content
   match entry.stage {
     :withdrawn(_) => :took_back(content)
-    :left(_) => :too_late(content)
+    :settled(_) => :too_late(content)
     :withdrawing(id) if @outcome(id) is some(:itself(_)) => :too_late(content)
     :withdrawing(_) => :waiting(content)
     :held | :made(_) | :blanked(_) => panic("a withdrawal left the edit that it found alone")

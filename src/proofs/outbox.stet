@@ -14,17 +14,19 @@ pub spec fn is_free(entries: [Entry], at: Int) -> Bool {
 
 pub spec fn Stage.after_outcome(self, id: EditId, outcome: Outcome) -> Stage {
   match outcome {
-    :itself(_) if self == :made(id) or self == :withdrawing(id) => :left(id)
+    :itself(_) if self == :made(id) or self == :withdrawing(id) => :settled(id)
     :blank if self == :made(id) => :blanked(id)
-    :blank if self == :withdrawing(id) => :withdrawn(none)
+    :blank if self == :withdrawing(id) => :withdrawn(:blank(id))
     else => self
   }
 }
 
 spec fn Stage.may_end_as(self, end: Stage) -> Bool {
   match end {
-    :left(id) | :withdrawn(some(id)) => self == :made(id) or self == :withdrawing(id)
-    :withdrawn(none) => @is_in_outbox()
+    :settled(id) => self == :made(id) or self == :withdrawing(id)
+    :withdrawn(:never_made) => self is :held
+    :withdrawn(:given_up(id)) => self == :made(id)
+    :withdrawn(:blank(id)) => self == :blanked(id) or self == :withdrawing(id)
     else => false
   }
 }

@@ -27,7 +27,7 @@ pub proof fn no_edit_takes_effect_twice(
 // Rule 10. An edit that has left its outbox, and wasn't taken back, is settled at its own office,
 // just as it was typed.
 pub proof fn no_edit_is_dropped(now: Simulation, office: Office, at: Size, id: EditId) {
-  require now.outbox(office).entries.get(at) is some(entry) and entry.stage == :left(id)
+  require now.outbox(office).entries.get(at) is some(entry) and entry.stage == :settled(id)
 
   claim now.node(office).agreement(id).outcome is some(:itself(proposal))
     and proposal.content == now.outbox(office).entries[at].typed.content
@@ -57,7 +57,7 @@ pub proof fn outbox_edits_run_in_order(
   require now.node(office).agreement(second).outcome is some(:itself(_))
   require now.node(office).schedule.ran.has(second)
 
-  claim kept.entries[earlier].stage is :left(first)
+  claim kept.entries[earlier].stage is :settled(first)
     and now.cluster.time_of(first) is some(first_time)
     and now.cluster.time_of(second) is some(second_time)
     and if first_time <= second_time {
@@ -66,7 +66,7 @@ pub proof fn outbox_edits_run_in_order(
     }
 
   prove is_backed(kept, now.cluster, second.author)
-  if kept.entries[earlier].stage is :left(first)
+  if kept.entries[earlier].stage is :settled(first)
       and now.node(second.author).agreement(first).outcome is some(:itself(one))
       and now.node(office).agreement(second).outcome is some(:itself(other)) {
     cluster.nothing_is_made_up(now.cluster, second.author, first, one.value)
@@ -132,7 +132,7 @@ pub proof fn what_is_too_late_took_effect(now: Simulation, withdrawal: Withdrawa
   require now.verdict(withdrawal) is :too_late(_)
 
   claim withdrawal.entry is some(at)
-    and kept.entries[at].stage is :left(making) | :withdrawing(making)
+    and kept.entries[at].stage is :settled(making) | :withdrawing(making)
     and kept.origins.get(making) == at
     and any office: Office {
       now.node(office).agreement(making).outcome is some(:itself(_))
@@ -149,9 +149,9 @@ spec fn is_backed(kept: Outbox, offices: Cluster, office: Office) -> Bool {
     outcome = offices.nodes[Int(office)].agreement(id).outcome
     id.author == office
       and offices.made.get(id) == kept.entries[at].typed.content
-      and if stage == :left(id) {
+      and if stage == :settled(id) {
         outcome is some(:itself(_))
-      } else if stage == :withdrawn(id) {
+      } else if stage == :withdrawn(:given_up(id)) {
         offices.has_given_up(id)
       } else {
         stage == :made(id) or stage == :withdrawing(id) or outcome is some(:blank)
