@@ -183,24 +183,34 @@ pub fn Outbox.find_to_withdraw(self, key: Text) -> Size? {
   if @entries[at].stage is :withdrawing(_) { none } else { at }
 }
 
-// Takes an entry back. If its making is proposed, that has to wait for the outcome.
-pub fn Outbox.withdraw(edit self, at: Size, is_proposed: Bool) {
+// Takes an entry back, and returns the making that its office has to give up for that, if any. One
+// that the office has proposed can't be given up, so the entry then waits for its outcome.
+pub fn Outbox.withdraw(edit self, at: Size, has_proposed: fn(EditId) -> Bool) -> EditId? {
   proved require @can_withdraw(at)
 
   claim @keeps_edits(old self) and @keeps_other_stages(old self, at)
   claim identical(@origins, old @origins) and @entries.size == (old @entries).size
   claim @entries[at].stage == match (old @entries)[at].stage {
-    :made(id) => if is_proposed { :withdrawing(id) } else { :withdrawn(:given_up(id)) }
+    :made(id) => if has_proposed(id) { :withdrawing(id) } else { :withdrawn(:given_up(id)) }
     :blanked(id) => :withdrawn(:blank(id))
     else => :withdrawn(:never_made)
   }
 
+  claim every id: EditId {
+    (result == id) == (@entries[at].stage == :withdrawn(:given_up(id)))
+  }
+
   match copy @entries[at].stage {
-    :made(id) if is_proposed => @entries[at].stage = :withdrawing(id)
-    :made(id) => @remove(at, :withdrawn(:given_up(id)))
+    :made(id) if has_proposed(id) => @entries[at].stage = :withdrawing(id)
+    :made(id) => {
+      @remove(at, :withdrawn(:given_up(id)))
+      return id
+    }
     :blanked(id) => @remove(at, :withdrawn(:blank(id)))
     else => @remove(at, :withdrawn(:never_made))
   }
+
+  none
 }
 
 // Takes an entry out of each of its queues, and frees those that nothing else holds.

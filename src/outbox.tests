@@ -52,7 +52,7 @@ test "taking an edit from the middle of a queue frees only what nothing else hol
   ])
 
   expect outbox.find_to_withdraw("title") == 1
-  outbox.withdraw(1, is_proposed: false)
+  expect outbox.withdraw(1, has_proposed: _ => false) is none
   expect outbox.due_in_order() == [0, 3] and outbox.find_to_withdraw("title") is none
   outbox.note_making(0, tokyo(1))
   outbox.note_outcome(tokyo(1), itself())
@@ -62,7 +62,7 @@ test "taking an edit from the middle of a queue frees only what nothing else hol
 test "a proposed edit holds the next until it's settled, and only a blank is taken back" {
   var outbox = outbox_of([rename_in(["title", "help"]), append("help")])
   outbox.note_making(0, tokyo(1))
-  outbox.withdraw(0, is_proposed: true)
+  expect outbox.withdraw(0, has_proposed: _ => true) is none
   expect outbox.due_in_order() == [] and outbox.find_to_withdraw("title") is none
 
   (outcome, stage) =
@@ -117,7 +117,8 @@ test "an edit is due when it isn't under way, and no earlier one in the outbox c
         last = model.find_last_where(kept => kept.content.keys.has(name.name))
         if last is some(at) and model[at].is_wanted {
           expect found == model[at].place
-          outbox.withdraw(model[at].place, is_proposed)
+          given_up = outbox.withdraw(model[at].place, has_proposed: _ => is_proposed)
+          expect given_up == if is_proposed { none } else { model[at].pending }
           model[at].is_wanted = false
           if model[at].pending is none or not is_proposed { _ = model.remove(at) }
         } else {

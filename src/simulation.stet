@@ -222,10 +222,8 @@ fn Simulation.act(edit self, place: Size, event: Event) {
 fn Simulation.withdraw(edit self, time: Size, office: Office, key: Text) {
   entry = @outbox(office).find_to_withdraw(key)
   if entry is some(at) {
-    stage = copy @outbox(office).entries[at].stage
-    is_proposed = stage is :made(id) and @node(office).has_proposed(id)
-    if stage is :made(id) and not is_proposed { @cluster.give_up(id) }
-    @outboxes[Int(office)].withdraw(at, is_proposed)
+    making = @outboxes[Int(office)].withdraw(at, id => @cluster.nodes[Int(office)].has_proposed(id))
+    if making is some(id) { @cluster.give_up(id) }
   }
 
   @withdrawals.push(Withdrawal { time, office, key, entry })
