@@ -6,6 +6,7 @@ import ./overwrites
 import ./quoting { as_key, as_text }
 import ./script
 import ./simulation { Simulation, Withdrawal }
+import ./verdicts { verdict }
 
 // A wider cell sticks out of its column, or one long text would pad every line to its length.
 const max_column_width = 80
@@ -75,7 +76,7 @@ fn graph_row(done: Simulation, id: EditId) -> List<Text> {
 
 fn withdrawal_row(done: Simulation, withdrawal: Withdrawal) -> List<Text> {
   action = script.write_action(:withdraw(withdrawal.office, withdrawal.key))
-  ending: Text = match done.verdict(withdrawal) {
+  ending: Text = match verdict(done, withdrawal) {
     :found_nothing => "took back nothing"
     :took_back(content) => "took back {script.write_edit(content)}"
     :too_late(content) => "too late for {script.write_edit(content)}"

@@ -26,9 +26,6 @@ pub type Step = acted(Action) | delivered(Envelope) | made(EditId, Edit)
 // `entry` is the edit that it found in the office's outbox, which it may be too late to take back.
 pub data Withdrawal { time: Size, office: Office, key: Text, entry: Size? }
 
-// What has come of a withdrawal so far, with the edit that it found.
-pub type Verdict = found_nothing | took_back(Edit) | too_late(Edit) | waiting(Edit)
-
 pub type Simulation {
   pub readonly cluster: Cluster,
   pub readonly network: Network,
@@ -98,19 +95,6 @@ pub fn Simulation.outbox(self, office: Office) -> read Outbox { @outboxes[Int(of
 pub fn Simulation.outcome(self, id: EditId) -> Outcome? {
   knower = try @cluster.nodes.first_where(node => node.outcome(id) is not none)
   knower.outcome(id)
-}
-
-pub fn Simulation.verdict(self, withdrawal: Withdrawal) -> Verdict {
-  at = withdrawal.entry else return :found_nothing
-  entry = @outbox(withdrawal.office).entries[at]
-  content = entry.typed.content
-  match entry.stage {
-    :withdrawn(_) => :took_back(content)
-    :settled(_) => :too_late(content)
-    :withdrawing(id) if @outcome(id) is some(:itself(_)) => :too_late(content)
-    :withdrawing(_) => :waiting(content)
-    :held | :made(_) | :blanked(_) => panic("a withdrawal left the edit that it found alone")
-  }
 }
 
 pub fn Simulation.offices_up(self) -> List<Office> {

@@ -6,6 +6,7 @@ import ./clerk { Clerk }
 import ./edits { Catalog, conflict }
 import ./helpers { append, lisbon, tokyo }
 import ./invention
+import ./verdicts { verdict }
 
 pub fn play(
   events: [(Size, Action)],
@@ -432,7 +433,7 @@ test "in a crowd of withdrawals, none that's reported takes effect, and no other
   }
 
   done = watched(story, seed, loss: each(0, 50), duplicates: 10, uses_outbox: true)
-  expect done.withdrawals.any(withdrawal => done.verdict(withdrawal) is :took_back(_))
+  expect done.withdrawals.any(withdrawal => verdict(done, withdrawal) is :took_back(_))
   expect_the_rest_finished(done)
 }
 
