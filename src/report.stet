@@ -2,10 +2,11 @@
 import unicode
 import ./node { Node }
 import ./offices { EditId, Office, spaced }
+import ./outboxes { Withdrawal }
 import ./overwrites
 import ./quoting { as_key, as_text }
 import ./script
-import ./simulation { Simulation, Withdrawal }
+import ./simulation { Simulation }
 import ./verdicts { verdict }
 
 // A wider cell sticks out of its column, or one long text would pad every line to its length.
@@ -15,7 +16,7 @@ pub fn describe(done: Simulation) -> Text {
   var sections: List<Text> = [
     section("Graph", done.cluster.made.map((id, _) => graph_row(done, id))),
   ]
-  withdrawals = done.withdrawals.map(withdrawal => withdrawal_row(done, withdrawal))
+  withdrawals = done.outboxes.withdrawals.map(withdrawal => withdrawal_row(done, withdrawal))
   if not withdrawals.is_empty() { sections.push(section("Withdrawals", withdrawals)) }
   if not done.refused.is_empty() {
     rows = done.refused.map(event => ["{event.time}", script.write_action(event.action)].list())

@@ -8,6 +8,7 @@ import ./network { Conditions, Network }
 import ./node { Envelope, Node, patience }
 import ./offices { EditId, Office }
 import ./outbox { Outbox, Typed }
+import ./outboxes { Outboxes, is_backed }
 import ./pauses { Pauses }
 import ./story { Action, Event, Story }
 
@@ -23,18 +24,14 @@ claim every office: Office {
 // Only an outbox's makings are steps of their own. With no outbox, an edit is made as it's acted.
 pub type Step = acted(Action) | delivered(Envelope) | made(EditId, Edit)
 
-// `entry` is the edit that it found in the office's outbox, which it may be too late to take back.
-pub data Withdrawal { time: Size, office: Office, key: Text, entry: Size? }
-
 pub type Simulation {
   pub readonly cluster: Cluster,
   pub readonly network: Network,
   pub readonly uses_outbox: Bool,
-  pub readonly outboxes: [Outbox; 3] = [Outbox(), Outbox(), Outbox()],
+  pub readonly outboxes: Outboxes = Outboxes(),
   pub readonly down: Set<Office> = Set(),
   // The edits that were never made, because their office was down.
   pub readonly refused: List<Event> = [],
-  pub readonly withdrawals: List<Withdrawal> = [],
   pub readonly now: Int = 0,
   pub readonly pauses: Pauses = Pauses(),
   next_tick: Int = 0,
@@ -47,20 +44,9 @@ pub type Simulation {
 
   // Each outbox goes only by what its own office has made and settled, and accounts for every
   // making.
-  claim every office: Office { is_backed(@outboxes[Int(office)], @cluster, office) }
-  claim @uses_outbox or every office: Office { @outboxes[Int(office)].entries.is_empty() }
-  claim every id, _ in @cluster.made { @outboxes[Int(id.author)].origins.has(id) == @uses_outbox }
-
-  // An edit is taken back only if a withdrawal at its own office found it, and no two find the
-  // same.
-  claim every office: Office { accounts_for(@withdrawals, @outboxes[Int(office)], office) }
-  claim every j in 0..@withdrawals.size {
-    every i in 0..j {
-      if @withdrawals[j].entry is some(at) {
-        not @withdrawals[i].has_found(@withdrawals[j].office, at)
-      }
-    }
-  }
+  claim @outboxes.are_backed_by(@cluster)
+  claim @uses_outbox or every office: Office { @outboxes.at(office).entries.is_empty() }
+  claim every id, _ in @cluster.made { @outboxes.at(id.author).origins.has(id) == @uses_outbox }
 
 // Runs until the offices that are up have nothing left to do, or are stuck. `watch` is shown each
 // step just after it's taken.
@@ -89,7 +75,7 @@ pub fn run<E>(
 
 pub fn Simulation.node(self, office: Office) -> read Node { @cluster.nodes[Int(office)] }
 
-pub fn Simulation.outbox(self, office: Office) -> read Outbox { @outboxes[Int(office)] }
+pub fn Simulation.outbox(self, office: Office) -> read Outbox { @outboxes.at(office) }
 
 // What the edit has been settled as, if any office knows.
 pub fn Simulation.outcome(self, id: EditId) -> Outcome? {
@@ -146,13 +132,9 @@ fn Simulation.deliver<E>(edit self, watch: fn(Simulation, Step) fails E) {
   answers = @cluster.deliver(envelope)
   if @node(envelope.to).schedule.committed.size > settled_before { @idle_ticks = 0 }
   @send(answers)
-  if envelope.message is :agree(id, _) { @update_outbox(envelope.to, id) }
+  if envelope.message is :agree(id, _) { @outboxes.note_outcome(@cluster, envelope.to, id) }
   watch(self, :delivered(envelope))
   @make_due(envelope.to, watch)
-}
-
-fn Simulation.update_outbox(edit self, office: Office, id: EditId) {
-  if @node(office).outcome(id) is some(outcome) { @outboxes[Int(office)].note_outcome(id, outcome) }
 }
 
 // Makes each edit that's due in the outbox of an office that's up.
@@ -163,24 +145,10 @@ fn Simulation.make_due<E>(edit self, office: Office, watch: fn(Simulation, Step)
   for done, at in due {
     invariant every other: Size { @outbox(office).due.has(other) == due[done..].has(other) }
 
-    id = @make_entry(office, at)
+    (id, requests) = @outboxes.make(edit @cluster, office, at, @now)
+    @send(requests)
     watch(self, :made(id, @cluster.made[id]))
   }
-}
-
-fn Simulation.make_entry(edit self, office: Office, at: Size) -> EditId {
-  proved require @outbox(office).due.has(at)
-
-  claim every other: Size {
-    @outbox(office).due.has(other) == (other != at and (old self).outbox(office).due.has(other))
-  }
-
-  proof cluster.numbers_only_rise(@cluster, office)
-  id = @node(office).next_id()
-  requests = @cluster.make(office, @outbox(office).entries[at].typed.content, @now)
-  @outboxes[Int(office)].note_making(at, id)
-  @send(requests)
-  id
 }
 
 fn Simulation.act(edit self, place: Size, event: Event) {
@@ -189,10 +157,10 @@ fn Simulation.act(edit self, place: Size, event: Event) {
   @pauses.note_action(event.action)
   match event.action {
     :type_in(office, content) if @uses_outbox =>
-      @outboxes[Int(office)].add(Typed { place, time: event.time, content })
+      @outboxes.add(office, Typed { place, time: event.time, content })
     :type_in(office, _) if @down.has(office) => @refused.push(event)
     :type_in(office, content) => @send(@cluster.make(office, content, event.time))
-    :withdraw(office, key) => @withdraw(event.time, office, key)
+    :withdraw(office, key) => @outboxes.withdraw(edit @cluster, event.time, office, key)
     :crash(office) => {
       @down.add(office)
       @cluster.crash(office)
@@ -201,16 +169,6 @@ fn Simulation.act(edit self, place: Size, event: Event) {
     :cut(a, b) => @network.cut(a, b)
     :mend(a, b) => @network.mend(a, b)
   }
-}
-
-fn Simulation.withdraw(edit self, time: Size, office: Office, key: Text) {
-  entry = @outbox(office).find_to_withdraw(key)
-  if entry is some(at) {
-    making = @outboxes[Int(office)].withdraw(at, id => @cluster.nodes[Int(office)].has_proposed(id))
-    if making is some(id) { @cluster.give_up(id) }
-  }
-
-  @withdrawals.push(Withdrawal { time, office, key, entry })
 }
 
 fn Simulation.send(edit self, envelopes: [Envelope]) {

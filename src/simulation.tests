@@ -344,7 +344,7 @@ test "in a crowd of edits and outages, the outboxes lose none and repeat none" {
   recipe = invention.Recipe { seed: each(1..=3), edits: 60, strings: 6, crashes: 4, cuts: 4 }
   done =
     watched(invention.invent(recipe), seed: 1, loss: each(0, 50), duplicates: 10, uses_outbox: true)
-  expect done.outboxes.any(kept => not kept.remade.is_empty())
+  expect done.outboxes.by_office.any(kept => not kept.remade.is_empty())
   expect done.cluster.nodes.all(node => real_edits(node).size == 60)
 }
 
@@ -433,7 +433,7 @@ test "in a crowd of withdrawals, none that's reported takes effect, and no other
   }
 
   done = watched(story, seed, loss: each(0, 50), duplicates: 10, uses_outbox: true)
-  expect done.withdrawals.any(withdrawal => verdict(done, withdrawal) is :took_back(_))
+  expect done.outboxes.withdrawals.any(withdrawal => verdict(done, withdrawal) is :took_back(_))
   expect_the_rest_finished(done)
 }
 

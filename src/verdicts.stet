@@ -4,7 +4,8 @@ part proofs/verdicts
 import ./cluster
 import ./edits { Edit }
 import ./offices { EditId, Office }
-import ./simulation { Simulation, Withdrawal }
+import ./outboxes { Withdrawal }
+import ./simulation { Simulation }
 
 // Each has the edit that the withdrawal found, if any.
 pub type Verdict = found_nothing | took_back(Edit) | too_late(Edit) | waiting(Edit)

@@ -29,7 +29,7 @@ pub proof fn what_took_effect_is_too_late(
   making: EditId,
   office: Office,
 ) {
-  require now.withdrawals.has(withdrawal)
+  require now.outboxes.withdrawals.has(withdrawal)
   require withdrawal.entry is some(at) and now.outbox(withdrawal.office).origins.get(making) == at
   require now.node(office).agreement(making).outcome is some(:itself(_))
 
