@@ -12,6 +12,19 @@ fn refusal(message: Str) -> CommandResult {
   CommandResult { exit_code: 2, stderr: "offices: {message}\n" }
 }
 
+// Expects the command to succeed, and to print just this.
+fn expect_printed(command: Str, story: Str, expected: Str) {
+  with_tool(() => {
+    expect run_command(command, input: story) == CommandResult { stdout: expected }
+  })
+}
+
+// The part of a report with this title, or none if it's left out.
+fn section_of(printed: Str, title: Str) -> List<Text>? {
+  part = try printed.split_text("\n\n").first_where(part => part.starts_with("{title}\n"))
+  part.lines()[1..].map(line => copy line)
+}
+
 test "the sample story has a cycle and a blank, and ends with one text" with scenarios {
   with_tool(() => {
     expect run_command("run studio.txt") == CommandResult { stdout: studio_report }
@@ -51,9 +64,7 @@ test "with no majority left, the report says what's waiting" with scenarios {
 
     """
 
-  with_tool(() => {
-    expect run_command("run", input: story) == CommandResult { stdout: expected }
-  })
+  expect_printed("run", story, expected)
 }
 
 test "a cycle runs by time, though the earlier edit has the higher number" with scenarios {
@@ -86,9 +97,7 @@ test "a cycle runs by time, though the earlier edit has the higher number" with 
 
     """
 
-  with_tool(() => {
-    expect run_command("run --max-delay 1", input: story) == CommandResult { stdout: expected }
-  })
+  expect_printed("run --max-delay 1", story, expected)
 }
 
 test "a correction runs after the committed edit that it corrects" with scenarios {
@@ -127,9 +136,7 @@ test "a correction runs after the committed edit that it corrects" with scenario
 
     """
 
-  with_tool(() => {
-    expect run_command("run --max-delay 1", input: story) == CommandResult { stdout: expected }
-  })
+  expect_printed("run --max-delay 1", story, expected)
 }
 
 test "edits of a cycle that have the same time run by number" with scenarios {
@@ -166,9 +173,7 @@ test "edits of a cycle that have the same time run by number" with scenarios {
 
     """
 
-  with_tool(() => {
-    expect run_command("run --max-delay 1", input: story) == CommandResult { stdout: expected }
-  })
+  expect_printed("run --max-delay 1", story, expected)
 }
 
 test "outside a cycle, an edit runs after what it depends on, though made earlier" with scenarios {
@@ -200,9 +205,7 @@ test "outside a cycle, an edit runs after what it depends on, though made earlie
 
     """
 
-  with_tool(() => {
-    expect run_command("run --max-delay 1", input: story) == CommandResult { stdout: expected }
-  })
+  expect_printed("run --max-delay 1", story, expected)
 }
 
 test "a network that loses everything ends the run with 1" with scenarios {
@@ -340,9 +343,7 @@ test "line breaks and direction marks print as escapes" with scenarios {
 
     """
 
-  with_tool(() => {
-    expect run_command("run --max-delay 1", input: story) == CommandResult { stdout: expected }
-  })
+  expect_printed("run --max-delay 1", story, expected)
 }
 
 test "escapes reach the trace, the keys and the edits never made" with scenarios {
@@ -381,10 +382,7 @@ test "escapes reach the trace, the keys and the edits never made" with scenarios
 
     """
 
-  with_tool(() => {
-    expect run_command("run --max-delay 1 --trace", input: story)
-      == CommandResult { stdout: expected }
-  })
+  expect_printed("run --max-delay 1 --trace", story, expected)
 }
 
 test "keys sort by what they hold, and line up by what's printed" with scenarios {
@@ -430,12 +428,6 @@ test "a wrong script or option is refused" with scenarios {
 
     scenarios.write_file("latin1.txt", [0xe9])
     expect run_command("run latin1.txt") == refusal("the script isn't UTF-8")
-  })
-}
-
-fn expect_printed(command: Str, story: Str, expected: Str) {
-  with_tool(() => {
-    expect run_command(command, input: story) == CommandResult { stdout: expected }
   })
 }
 
@@ -732,12 +724,6 @@ test "a cycle runs by when its edits were made, and not by the script's times" w
     """
 
   expect_printed("run --outbox --max-delay 1", story, expected)
-}
-
-// The part of a report with this title, or none if it's left out.
-fn section_of(printed: Str, title: Str) -> List<Text>? {
-  part = try printed.split_text("\n\n").first_where(part => part.starts_with("{title}\n"))
-  part.lines()[1..].map(line => copy line)
 }
 
 fn overwritten(story: Str) -> List<Text>? {
