@@ -1,26 +1,27 @@
-// These tests run the real main on a simulated machine.
+// These tests run the real main on a simulated machine. So do those in command/, which has a file
+// for each subject, and uses the helpers here.
 import server/scenarios { CommandResult, run_command }
 
 const studio_script: Str = embed "../stories/studio.txt"
 const studio_report: Str = embed "../stories/studio.out"
 
-fn with_tool(scene: fn()) {
+pub fn with_tool(scene: fn()) {
   scenarios.run(main, autostart: false, files: [("studio.txt", studio_script)], scene)
 }
 
-fn refusal(message: Str) -> CommandResult {
+pub fn refusal(message: Str) -> CommandResult {
   CommandResult { exit_code: 2, stderr: "offices: {message}\n" }
 }
 
 // Expects the command to succeed, and to print just this.
-fn expect_printed(command: Str, story: Str, expected: Str) {
+pub fn expect_printed(command: Str, story: Str, expected: Str) {
   with_tool(() => {
     expect run_command(command, input: story) == CommandResult { stdout: expected }
   })
 }
 
 // The part of a report with this title, or none if it's left out.
-fn section_of(printed: Str, title: Str) -> List<Text>? {
+pub fn section_of(printed: Str, title: Str) -> List<Text>? {
   part = try printed.split_text("\n\n").first_where(part => part.starts_with("{title}\n"))
   part.lines()[1..].map(line => copy line)
 }
@@ -292,121 +293,6 @@ test "the report gives each office's own text exactly, and what any of them sett
   })
 }
 
-test "control characters in a string don't reach the terminal" with scenarios {
-  with_tool(() => {
-    printed = run_command("run --trace", input: `0 tokyo set title $'a\e[2J\nb'`).stdout
-    expect printed.contains(`title  $'a\u001b[2J\nb'`) and not printed.contains("\u{1b}")
-  })
-}
-
-test "a direction mark in a string isn't left out of the report" with scenarios {
-  (mark, escape) = each(("\u{200e}", `\u200e`), ("\u{200f}", `\u200f`), ("\u{61c}", `\u061c`))
-  with_tool(() => {
-    printed = run_command("run", input: "0 tokyo set title a{mark}b").stdout
-    expect printed.contains("T1  set title $'a{escape}b'")
-    expect printed.count("title  $'a{escape}b'") == 3
-  })
-}
-
-test "line breaks and direction marks print as escapes" with scenarios {
-  story = """
-    string help $'Line one\\nLine two'
-    string path 'C:\\new'
-    0 lisbon append help $'\\tit\\'s C:\\\\new'
-    100 tokyo set greeting '\u{200f}שלום\u{200e}'
-    200 nairobi rename $'\\n' $'\\r\\n' in help path
-    """
-
-  expected = """
-    Graph
-      L1  append help $'\\tit\\'s C:\\\\new'     depends on nothing
-      T1  set greeting $'\\u200fשלום\\u200e'   depends on nothing
-      N1  rename $'\\n' $'\\r\\n' in help path  depends on L1
-
-    lisbon
-      Ran: L1 T1 N1
-      greeting  $'\\u200fשלום\\u200e'
-      help      $'Line one\\r\\nLine two\\tit\\'s C:\\\\new'
-      path      "C:\\new"
-
-    nairobi
-      Ran: L1 T1 N1
-      greeting  $'\\u200fשלום\\u200e'
-      help      $'Line one\\r\\nLine two\\tit\\'s C:\\\\new'
-      path      "C:\\new"
-
-    tokyo
-      Ran: L1 T1 N1
-      greeting  $'\\u200fשלום\\u200e'
-      help      $'Line one\\r\\nLine two\\tit\\'s C:\\\\new'
-      path      "C:\\new"
-
-    """
-
-  expect_printed("run --max-delay 1", story, expected)
-}
-
-test "escapes reach the trace, the keys and the edits never made" with scenarios {
-  story = """
-    string $'a\\tb' $'\\x1b[0m'
-    string mark '\u{fffd}'
-    0 nairobi crash
-    0 tokyo crash
-    10 lisbon set $'a\\tb' $'x\\ny'
-    20 tokyo append mark $'\\x7f'
-    """
-
-  expected = """
-         0  nairobi crash
-         0  tokyo crash
-        10  lisbon set $'a\\tb' $'x\\ny'
-        20  tokyo append mark $'\\u007f'
-    Graph
-      L1  set $'a\\tb' $'x\\ny'  not settled
-
-    Never made, as the office was down
-      20  tokyo append mark $'\\u007f'
-
-    lisbon
-      Not settled: L1
-      $'a\\tb'  $'\\u001b[0m'
-      mark     "\u{fffd}"
-
-    nairobi (down)
-      $'a\\tb'  $'\\u001b[0m'
-      mark     "\u{fffd}"
-
-    tokyo (down)
-      $'a\\tb'  $'\\u001b[0m'
-      mark     "\u{fffd}"
-
-    """
-
-  expect_printed("run --max-delay 1 --trace", story, expected)
-}
-
-test "keys sort by what they hold, and line up by what's printed" with scenarios {
-  story = "string b 'a\u{0}'\nstring $'c\\n' 2\nstring $'a\\n' 1"
-  with_tool(() => {
-    expect run_command("run", input: story).stdout.lines()[3..6]
-      == [`  $'a\n'  "1"`, `  b       $'a\u0000'`, `  $'c\n'  "2"`]
-  })
-}
-
-test "no part of the output has a raw character that can't be shown" with scenarios {
-  // A raw carriage return would end the line, so that one steps outside the quotes to be escaped.
-  odd = each("\t", `'$'\r''`, "\u{0}", "\u{1b}", "\u{9b}", "\u{202e}", "\u{2029}", "\u{10feff}")
-  edits = ["set 'k?' 't?'", "append 'k?' 'e?'", "rename 't?' 'n?' in 'k?' 'l?'"]
-  story = "string 's?' 'v?'\n0 tokyo crash\n"
-    + edits.map(line => "1 lisbon {line}\n1 tokyo {line}\n").join("")
-
-  with_tool(() => {
-    result = run_command("run --trace", input: story.replace("?", odd))
-    expect result.exit_code == 0 and result.stdout.count("rename $'t") == 4
-    expect result.stdout.chars.all(c => c == '\n' or ' ' <= c <= '~')
-  })
-}
-
 test "a long edit doesn't widen the other lines of the graph" with scenarios {
   paragraph = "word ".repeat(400)
   with_tool(() => {
@@ -416,18 +302,6 @@ test "a long edit doesn't widen the other lines of the graph" with scenarios {
       "  T2  set help '{paragraph}'  depends on nothing",
       "  T3  set menu Shop   depends on nothing",
     ]
-  })
-}
-
-test "a wrong script or option is refused" with scenarios {
-  with_tool(() => {
-    expect run_command("run nope") == refusal(`"nope": no such file or folder`)
-    expect run_command("run --loss 101") == refusal("--loss must be 0 to 100 (see --help)")
-    expect run_command("run", input: "\n0 paris crash")
-      == refusal("line 2: expected an office: lisbon, nairobi or tokyo")
-
-    scenarios.write_file("latin1.txt", [0xe9])
-    expect run_command("run latin1.txt") == refusal("the script isn't UTF-8")
   })
 }
 
@@ -1034,15 +908,6 @@ test "the trace has a withdrawal, and then the makings that it frees" with scena
   expect_printed("run --outbox --max-delay 1 --trace", story, expected)
 }
 
-test "withdraw needs an outbox, and just one key" with scenarios {
-  with_tool(() => {
-    expect run_command("run", input: "100 tokyo set title Hi\n200 tokyo withdraw title\n")
-      == refusal("a script that has withdraw needs --outbox")
-    expect run_command("run --outbox", input: "0 tokyo crash\n200 tokyo withdraw title help\n")
-      == refusal("line 2: expected one key, in quotes if it has spaces")
-  })
-}
-
 test "a withdrawal is in time until the edit is proposed, and then changes nothing" with scenarios {
   command = "run --outbox --max-delay 1"
   story = "100 tokyo set title Oops\n"
@@ -1122,43 +987,6 @@ test "a proposed edit that's never settled stays in the outbox" with scenarios {
     """
 
   expect_printed("run --outbox --max-delay 1", story, expected)
-}
-
-test "a line may end in a line feed, a carriage return or both" with scenarios {
-  story = "# Tokyo's story\rstring t cart\r0 tokyo rename cart bag in t\r"
-    + "100 lisbon append t '!'  # why\r\n200 nairobi append t $'\\r'\n300 tokyo append t x\r"
-
-  expected = """
-    Graph
-      T1  rename cart bag in t  depends on nothing
-      L1  append t '!'          depends on T1
-      N1  append t $'\\r'        depends on L1 T1
-      T2  append t x            depends on L1 N1 T1
-
-    lisbon
-      Ran: T1 L1 N1 T2
-      t  $'bag!\\rx'
-
-    nairobi
-      Ran: T1 L1 N1 T2
-      t  $'bag!\\rx'
-
-    tokyo
-      Ran: T1 L1 N1 T2
-      t  $'bag!\\rx'
-
-    """
-
-  expect_printed("run --max-delay 1", story, expected)
-}
-
-test "an error counts every kind of line end, and no quote spans one" with scenarios {
-  with_tool(() => {
-    expect run_command("run", input: "# one\r\n# two\r\r0 paris set t a\n")
-      == refusal("line 4: expected an office: lisbon, nairobi or tokyo")
-    expect run_command("run", input: "0 tokyo set t 'a\rb'\n")
-      == refusal("line 1: a quote isn't closed, or an escape is wrong")
-  })
 }
 
 test "a withdrawal is too late for an edit that went out anyway" with scenarios {
@@ -1521,12 +1349,4 @@ test "a repeated outage does nothing, and a rename changes parts of words" with 
     """
 
   expect_printed("run --max-delay 1", story, expected)
-}
-
-test "a rename that names a string twice is refused" with scenarios {
-  story = "string title cart\n0 tokyo rename cart bag in title help title\n"
-  with_tool(() => {
-    expect run_command("run", input: story)
-      == refusal("line 2: a rename names the same string twice")
-  })
 }
