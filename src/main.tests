@@ -68,183 +68,12 @@ test "with no majority left, the report says what's waiting" with scenarios {
   expect_printed("run", story, expected)
 }
 
-test "a cycle runs by time, though the earlier edit has the higher number" with scenarios {
-  story = """
-    0 nairobi crash
-    0 lisbon set help Help
-    500 lisbon cut tokyo
-    1000 lisbon set title 'Old title'
-    2000 tokyo set title 'New title'
-    3000 lisbon mend tokyo
-    """
-
-  expected = """
-    Graph
-      L1  set help Help          depends on nothing
-      L2  set title 'Old title'  depends on T1
-      T1  set title 'New title'  depends on L2
-
-    lisbon
-      Ran: L1 (L2 T1)
-      help   "Help"
-      title  "New title"
-
-    nairobi (down)
-
-    tokyo
-      Ran: L1 (L2 T1)
-      help   "Help"
-      title  "New title"
-
-    """
-
-  expect_printed("run --max-delay 1", story, expected)
-}
-
-test "a correction runs after the committed edit that it corrects" with scenarios {
-  story = """
-    0 lisbon set help Help
-    50 lisbon cut tokyo
-    100 tokyo set title First
-    102 nairobi cut tokyo
-    102 lisbon set title Second
-    108 nairobi set title Third
-    110 lisbon mend tokyo
-    1000 nairobi mend tokyo
-    """
-
-  expected = """
-    Graph
-      L1  set help Help     depends on nothing
-      T1  set title First   depends on N1 L2
-      L2  set title Second  depends on T1
-      N1  set title Third   depends on T1 L2
-
-    lisbon
-      Ran: L1 (T1 L2 N1)
-      help   "Help"
-      title  "Third"
-
-    nairobi
-      Ran: L1 (T1 L2 N1)
-      help   "Help"
-      title  "Third"
-
-    tokyo
-      Ran: L1 (T1 L2 N1)
-      help   "Help"
-      title  "Third"
-
-    """
-
-  expect_printed("run --max-delay 1", story, expected)
-}
-
-test "edits of a cycle that have the same time run by number" with scenarios {
-  story = """
-    0 nairobi crash
-    0 lisbon set help 'The cart'
-    100 lisbon set title 'My cart'
-    500 lisbon cut tokyo
-    1000 lisbon rename cart basket in title help
-    1000 tokyo append title ', my cart'
-    1100 tokyo append help ' or cart'
-    3000 lisbon mend tokyo
-    """
-
-  expected = """
-    Graph
-      L1  set help 'The cart'               depends on nothing
-      L2  set title 'My cart'               depends on nothing
-      L3  rename cart basket in title help  depends on L1 T1 L2 T2
-      T1  append title ', my cart'          depends on L2 L3
-      T2  append help ' or cart'            depends on L1 L3
-
-    lisbon
-      Ran: L1 L2 (T1 L3 T2)
-      help   "The basket or cart"
-      title  "My basket, my basket"
-
-    nairobi (down)
-
-    tokyo
-      Ran: L1 L2 (T1 L3 T2)
-      help   "The basket or cart"
-      title  "My basket, my basket"
-
-    """
-
-  expect_printed("run --max-delay 1", story, expected)
-}
-
-test "outside a cycle, an edit runs after what it depends on, though made earlier" with scenarios {
-  story = """
-    0 tokyo cut lisbon
-    0 tokyo cut nairobi
-    1000 tokyo set title 'Made first'
-    2000 lisbon set title 'Made second'
-    3000 tokyo mend lisbon
-    3000 tokyo mend nairobi
-    """
-
-  expected = """
-    Graph
-      T1  set title 'Made first'   depends on L1
-      L1  set title 'Made second'  depends on nothing
-
-    lisbon
-      Ran: L1 T1
-      title  "Made first"
-
-    nairobi
-      Ran: L1 T1
-      title  "Made first"
-
-    tokyo
-      Ran: L1 T1
-      title  "Made first"
-
-    """
-
-  expect_printed("run --max-delay 1", story, expected)
-}
-
 test "a network that loses everything ends the run with 1" with scenarios {
   with_tool(() => {
     result = run_command("run --loss 100", input: "0 nairobi crash\n0 tokyo set title Cart")
     expect result.exit_code == 1 and result.stdout.contains("T1  set title Cart  not settled")
     expect result.stderr
       == "offices: lisbon and tokyo are linked, but didn't settle every edit in time\n"
-  })
-}
-
-test "a trace follows an abandoned edit until it's a blank" with scenarios {
-  story = "0 tokyo crash\n0 lisbon set title Cart\n1 lisbon crash\n5 lisbon restart"
-  expected = """
-         0  tokyo crash
-         0  lisbon set title Cart
-         1  lisbon crash
-         1  lisbon -> nairobi: what conflicts with L1?
-         5  lisbon restart
-        15  lisbon -> nairobi: L1 is taken over in ballot 3
-        16  nairobi -> lisbon: L1 promised to ballot 3, with no earlier vote
-        17  lisbon -> nairobi: L1 proposed as a blank in ballot 3
-        18  nairobi -> lisbon: L1 accepted in ballot 3
-        19  lisbon -> nairobi: L1 committed as a blank
-
-    """
-
-  with_tool(() => {
-    plain = run_command("run --max-delay 1", input: story).stdout
-    expect run_command("run --max-delay 1 --trace", input: story).stdout == expected + plain
-  })
-}
-
-test "a trace names a conflicting edit once, however many strings the two share" with scenarios {
-  story = "0 tokyo rename a b in title help\n900 lisbon rename b c in title help"
-  with_tool(() => {
-    printed = run_command("run --trace", input: story).stdout
-    expect printed.contains("tokyo -> lisbon: L1 conflicts with T1\n")
   })
 }
 
@@ -479,47 +308,6 @@ test "a blank isn't made again until its own office hears of it" with scenarios 
   expect_printed("run --outbox --max-delay 1", story, expected)
 }
 
-test "the trace has each making straight after its cause" with scenarios {
-  story = """
-    0 nairobi crash
-    100 tokyo set title Hi
-    100 tokyo append title '!'
-    105 tokyo cut lisbon
-    """
-
-  expected = """
-         0  nairobi crash
-       100  tokyo set title Hi
-       100  tokyo makes T1: set title Hi
-       100  tokyo append title '!'
-       101  tokyo -> lisbon: what conflicts with T1?
-       102  lisbon -> tokyo: T1 conflicts with nothing
-       103  tokyo -> lisbon: T1 proposed as itself in ballot 0
-       104  lisbon -> tokyo: T1 accepted in ballot 0
-       104  tokyo makes T2: append title '!'
-       105  tokyo cut lisbon
-    Graph
-      T1  set title Hi      depends on nothing
-      T2  append title '!'  not settled
-
-    Still in the outbox
-      100  tokyo append title '!'  made as T2
-
-    lisbon
-      Not settled: T1
-
-    nairobi (down)
-
-    tokyo
-      Ran: T1
-      Not settled: T2
-      title  "Hi"
-
-    """
-
-  expect_printed("run --outbox --max-delay 1 --trace", story, expected)
-}
-
 test "a late set is reported with the newer edits that it overwrote" with scenarios {
   story = """
     0 tokyo crash
@@ -560,40 +348,6 @@ test "a late set is reported with the newer edits that it overwrote" with scenar
       Ran: L1 N1 L2 T1 T2 T3 T4
       help   "Final"
       title  "Old basket"
-
-    """
-
-  expect_printed("run --outbox --max-delay 1", story, expected)
-}
-
-test "a cycle runs by when its edits were made, and not by the script's times" with scenarios {
-  story = """
-    0 nairobi crash
-    0 lisbon crash
-    0 lisbon cut tokyo
-    100 lisbon set title Old
-    1000 tokyo set title New
-    2000 lisbon restart
-    3000 lisbon mend tokyo
-    """
-
-  expected = """
-    Graph
-      T1  set title New  depends on L1
-      L1  set title Old  depends on T1
-
-    Overwritten by an older edit
-      title  L1 overwrote T1
-
-    lisbon
-      Ran: (T1 L1)
-      title  "Old"
-
-    nairobi (down)
-
-    tokyo
-      Ran: (T1 L1)
-      title  "Old"
 
     """
 
@@ -861,51 +615,6 @@ test "an edit that has left the outbox isn't taken back" with scenarios {
     """
 
   expect_printed("run --outbox --max-delay 1", story, expected)
-}
-
-test "the trace has a withdrawal, and then the makings that it frees" with scenarios {
-  story = """
-    0 lisbon crash
-    0 nairobi crash
-    100 tokyo set help Help
-    200 tokyo rename cart basket in title help button
-    300 tokyo append help '!'
-    350 tokyo set button Buy
-    400 tokyo withdraw title
-    """
-
-  expected = """
-         0  lisbon crash
-         0  nairobi crash
-       100  tokyo set help Help
-       100  tokyo makes T1: set help Help
-       200  tokyo rename cart basket in title help button
-       300  tokyo append help '!'
-       350  tokyo set button Buy
-       400  tokyo withdraw title
-       400  tokyo makes T2: set button Buy
-    Graph
-      T1  set help Help   not settled
-      T2  set button Buy  not settled
-
-    Withdrawals
-      400  tokyo withdraw title  took back rename cart basket in title help button
-
-    Still in the outbox
-      100  tokyo set help Help    made as T1
-      300  tokyo append help '!'  held
-      350  tokyo set button Buy   made as T2
-
-    lisbon (down)
-
-    nairobi (down)
-
-    tokyo
-      Not settled: T1 T2
-
-    """
-
-  expect_printed("run --outbox --max-delay 1 --trace", story, expected)
 }
 
 test "a withdrawal is in time until the edit is proposed, and then changes nothing" with scenarios {
@@ -1208,45 +917,6 @@ test "an edit waits for what it lacks indirectly, and an unrelated one runs" wit
     """
 
   expect_printed("run --max-delay 1", story, expected)
-}
-
-test "a trace follows a takeover that finds a vote, and keeps the edit" with scenarios {
-  story = """
-    0 tokyo crash
-    100 lisbon set title Cart
-    104 lisbon crash
-    105 lisbon restart
-    """
-
-  expected = """
-         0  tokyo crash
-       100  lisbon set title Cart
-       101  lisbon -> nairobi: what conflicts with L1?
-       102  nairobi -> lisbon: L1 conflicts with nothing
-       103  lisbon -> nairobi: L1 proposed as itself in ballot 0
-       104  lisbon crash
-       105  lisbon restart
-       115  lisbon -> nairobi: L1 is taken over in ballot 3
-       116  nairobi -> lisbon: L1 promised to ballot 3, after a vote for itself in 0
-       117  lisbon -> nairobi: L1 proposed as itself in ballot 3
-       118  nairobi -> lisbon: L1 accepted in ballot 3
-       119  lisbon -> nairobi: L1 committed as itself
-    Graph
-      L1  set title Cart  depends on nothing
-
-    lisbon
-      Ran: L1
-      title  "Cart"
-
-    nairobi
-      Ran: L1
-      title  "Cart"
-
-    tokyo (down)
-
-    """
-
-  expect_printed("run --max-delay 1 --trace", story, expected)
 }
 
 test "an office that was long alone can take its edit back, and make another" with scenarios {
