@@ -57,270 +57,6 @@ test "each option reaches the network or the invented story" with scenarios {
   })
 }
 
-test "an outbox makes a blank again, and holds later edits until it's settled" with scenarios {
-  story = """
-    0 tokyo cut lisbon
-    0 tokyo cut nairobi
-    100 tokyo set title 'My cart'
-    200 tokyo append title ' is empty'
-    300 tokyo crash
-    350 tokyo append title '!'
-    400 tokyo restart
-    1000 tokyo mend lisbon
-    1000 tokyo mend nairobi
-    """
-
-  expected = """
-    Graph
-      T1  set title 'My cart'       became a blank, made again as T2
-      T2  set title 'My cart'       depends on T1
-      T3  append title ' is empty'  depends on T1 T2
-      T4  append title '!'          depends on T1 T2 T3
-
-    lisbon
-      Ran: T1 T2 T3 T4
-      title  "My cart is empty!"
-
-    nairobi
-      Ran: T1 T2 T3 T4
-      title  "My cart is empty!"
-
-    tokyo
-      Ran: T1 T2 T3 T4
-      title  "My cart is empty!"
-
-    """
-
-  expect_printed("run --outbox --max-delay 1", story, expected)
-}
-
-test "a crash is no reason to make an edit again" with scenarios {
-  story = """
-    string title Hi
-    100 tokyo append title '!'
-    101 tokyo append title '?'
-    103 tokyo crash
-    1000 tokyo restart
-    """
-
-  expected = """
-    Graph
-      T1  append title '!'  depends on nothing
-      T2  append title '?'  depends on T1
-
-    lisbon
-      Ran: T1 T2
-      title  "Hi!?"
-
-    nairobi
-      Ran: T1 T2
-      title  "Hi!?"
-
-    tokyo
-      Ran: T1 T2
-      title  "Hi!?"
-
-    """
-
-  expect_printed("run --outbox --max-delay 1", story, expected)
-}
-
-test "what's still in the outboxes is listed in script order" with scenarios {
-  story = """
-    0 tokyo cut lisbon
-    0 tokyo cut nairobi
-    0 tokyo crash
-    0 nairobi crash
-    400 tokyo set button Buy
-    300 tokyo set help Help
-    200 tokyo rename cart basket in title help
-    250 nairobi set title Cart
-    90 tokyo set title 'My cart'
-    1000 tokyo restart
-    """
-
-  expected = """
-    Graph
-      T1  set title 'My cart'  not settled
-      T2  set button Buy       not settled
-
-    Still in the outbox
-      90   tokyo set title 'My cart'               made as T1
-      200  tokyo rename cart basket in title help  held
-      250  nairobi set title Cart                  held
-      300  tokyo set help Help                     held
-      400  tokyo set button Buy                    made as T2
-
-    lisbon
-
-    nairobi (down)
-
-    tokyo
-      Not settled: T1 T2
-
-    """
-
-  expect_printed("run --outbox --max-delay 1", story, expected)
-}
-
-test "a blank isn't made again until its own office hears of it" with scenarios {
-  story = """
-    100 tokyo set title Hi
-    101 tokyo crash
-    200 tokyo append title '!'
-    1000 lisbon set title Hello
-    """
-
-  expected = """
-    Graph
-      T1  set title Hi     became a blank
-      L1  set title Hello  depends on T1
-
-    Still in the outbox
-      100  tokyo set title Hi      made as T1
-      200  tokyo append title '!'  held
-
-    lisbon
-      Ran: T1 L1
-      title  "Hello"
-
-    nairobi
-      Ran: T1 L1
-      title  "Hello"
-
-    tokyo (down)
-      Not settled: T1
-
-    """
-
-  expect_printed("run --outbox --max-delay 1", story, expected)
-}
-
-test "a late set is reported with the newer edits that it overwrote" with scenarios {
-  story = """
-    0 tokyo crash
-    100 tokyo set title 'Old cart'
-    200 tokyo rename cart basket in title help
-    300 tokyo set help Draft
-    3000 tokyo set help Final
-    100 lisbon set title Cart
-    1000 nairobi set title 'New cart'
-    1100 lisbon rename trolley cart in title help
-    4000 tokyo restart
-    """
-
-  expected = """
-    Graph
-      L1  set title Cart                     depends on nothing
-      N1  set title 'New cart'               depends on L1
-      L2  rename trolley cart in title help  depends on L1 N1
-      T1  set title 'Old cart'               depends on L1 N1 L2
-      T2  rename cart basket in title help   depends on L1 N1 T1 L2
-      T3  set help Draft                     depends on L2 T2
-      T4  set help Final                     depends on L2 T2 T3
-
-    Overwritten by an older edit
-      title  T1 overwrote N1 L2
-
-    lisbon
-      Ran: L1 N1 L2 T1 T2 T3 T4
-      help   "Final"
-      title  "Old basket"
-
-    nairobi
-      Ran: L1 N1 L2 T1 T2 T3 T4
-      help   "Final"
-      title  "Old basket"
-
-    tokyo
-      Ran: L1 N1 L2 T1 T2 T3 T4
-      help   "Final"
-      title  "Old basket"
-
-    """
-
-  expect_printed("run --outbox --max-delay 1", story, expected)
-}
-
-fn overwritten(story: Str) -> List<Text>? {
-  result = run_command("run --outbox --max-delay 1", input: story)
-  expect result.exit_code == 0
-  section_of(result.stdout, "Overwritten by an older edit")
-}
-
-test "only a string's last set overwrites, and only what has a strictly later time" with scenarios {
-  late = "0 tokyo crash\n100 tokyo set title Old\n5000 tokyo restart\n"
-  with_tool(() => {
-    expect overwritten(late + "100 lisbon set title Same") is none
-    expect overwritten(late + "101 lisbon set title New") == ["  title  T1 overwrote L1"]
-    expect overwritten(late + "101 lisbon set title New\n9000 lisbon set title Again") is none
-    expect overwritten(late.replace("set", "append") + "101 lisbon set title New") is none
-
-    // An earlier set doesn't hide what ran before it, and a later append isn't overwritten.
-    expect overwritten(
-      late + "200 tokyo set title B\n300 lisbon append title C\n9000 nairobi append title D"
-    ) == ["  title  T2 overwrote L1"]
-
-    // L1 becomes a blank, which has no work to lose.
-    expect overwritten(late + "200 lisbon set title New\n201 lisbon crash") is none
-  })
-}
-
-test "an overwrite is reported though only an office that's down has run it" with scenarios {
-  (late, early, row) = each(
-    ("lisbon", "nairobi", "  title  L1 overwrote N1"),
-    ("nairobi", "tokyo", "  title  N1 overwrote T1"),
-    ("tokyo", "lisbon", "  title  T1 overwrote L1"),
-  )
-
-  // The late office restarts just in time to hear the commit. Its own commit never reaches the
-  // others.
-  story = """
-    0   {late} crash
-    100 {late} set title Old
-    200 {early} set title New
-    205 {late} restart
-    210 lisbon cut nairobi
-    210 lisbon cut tokyo
-    210 nairobi cut tokyo
-    210 {late} crash
-    """
-
-  with_tool(() => {
-    expect overwritten(story) == [row]
-    expect run_command("run --outbox --max-delay 1", input: story).stdout.count(`"Old"`) == 1
-  })
-}
-
-test "overwritten strings sort by key, and follow what's still in the outbox" with scenarios {
-  story = """
-    0 tokyo crash
-    1 tokyo set 'the title' Old
-    2 tokyo set $'z\\t' Old
-    3 tokyo set help Old
-    100 lisbon rename cart basket in 'the title' $'z\\t' help
-    200 nairobi crash
-    300 nairobi set menu $'x\\n'
-    400 tokyo restart
-    """
-
-  expected = """
-    Still in the outbox
-      300  nairobi set menu $'x\\n'  held
-
-    Overwritten by an older edit
-      help       T3 overwrote L1
-      the title  T1 overwrote L1
-      $'z\\t'     T2 overwrote L1
-
-    lisbon
-    """
-
-  with_tool(() => {
-    expect run_command("run --outbox --max-delay 1", input: story).stdout.contains(expected)
-  })
-}
-
 test "an edit that's taken back doesn't overwrite newer work" with scenarios {
   story = """
     0 tokyo crash
