@@ -1,10 +1,10 @@
-import ./helpers { append, tokyo }
+import ./helpers { append, itself, tokyo }
 
 fn proposal() -> Proposal {
   Proposal { content: append("title"), time: 0, dependencies: [tokyo(1)] }
 }
 
-fn as_itself() -> Outcome { :itself(Frozen.of(proposal())) }
+fn as_itself() -> Outcome { itself(proposal().content, proposal().dependencies) }
 
 // The three offices' agreements on an edit of Lisbon's.
 fn agreements() -> (Agreement, Agreement, Agreement) {

@@ -1,14 +1,12 @@
-import ./agreement { Proposal }
 import ./edits { Catalog }
-import ./helpers { append, lisbon, tokyo }
+import ./helpers { append, itself, lisbon, tokyo }
 
 // A node that's told of these commits, in this order. Each appends to the title, and depends on
 // nothing, which a real run would never allow.
 fn told(commits: [(EditId, Str)], start: Str = "") -> Node {
   var node = Node(:nairobi, Catalog { texts: Map.of_pairs([(copy "title", copy start)]) })
   for (id, ending) in commits {
-    proposal = Proposal { content: append("title", ending), time: 0, dependencies: [] }
-    _ = node.receive(id.author, :agree(id, :commit(:itself(Frozen.of(proposal)))))
+    _ = node.receive(id.author, :agree(id, :commit(itself(append("title", ending)))))
   }
 
   node

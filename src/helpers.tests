@@ -1,4 +1,5 @@
-// Short ways to write ids and edits in tests.
+// Short ways to write ids, edits and outcomes in tests.
+import ./agreement { Outcome, Proposal }
 import ./edits { Edit }
 import ./offices { EditId }
 
@@ -10,4 +11,9 @@ pub fn append(key: Str, ending: Str = "!") -> Edit { Edit { keys: [key], change:
 
 pub fn rename_in(keys: [Str]) -> Edit {
   Edit { keys: keys.map(key => copy key), change: :rename("cart", "basket") }
+}
+
+// The outcome of an edit that was made at time 0, and settled as itself.
+pub fn itself(content: Edit = append("title"), dependencies: [EditId] = []) -> Outcome {
+  :itself(Frozen.of(Proposal { content, time: 0, dependencies }))
 }

@@ -1,10 +1,5 @@
-import ./agreement { Proposal }
 import ./edits { conflict }
-import ./helpers { append, lisbon, rename_in, tokyo }
-
-fn itself() -> Outcome {
-  :itself(Frozen.of(Proposal { content: append("title"), time: 0, dependencies: [] }))
-}
+import ./helpers { append, itself, lisbon, rename_in, tokyo }
 
 fn outbox_of(contents: [Edit]) -> Outbox {
   var outbox = Outbox()

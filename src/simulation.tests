@@ -1,10 +1,9 @@
 import random
-import ./agreement { Proposal }
 import ./audit
 import ./blanks { Onlooker }
 import ./clerk { Clerk }
 import ./edits { Catalog, conflict }
-import ./helpers { append, lisbon, tokyo }
+import ./helpers { append, itself, lisbon, tokyo }
 import ./invention
 import ./verdicts { verdict }
 
@@ -147,8 +146,7 @@ test "the audit finds the one office that ran two appends in the opposite order"
   var done = play([])
   for to in Office.all {
     for id in if to == odd { [tokyo(1), lisbon(1)] } else { [lisbon(1), tokyo(1)] } {
-      proposal = Proposal { content: append("title", "{id}"), time: 0, dependencies: [] }
-      message = node.Message.agree(id, :commit(:itself(Frozen.of(proposal))))
+      message = node.Message.agree(id, :commit(itself(append("title", "{id}"))))
       _ = done.cluster.deliver(Envelope { from: id.author, to, message })
     }
   }
