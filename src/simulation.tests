@@ -1,10 +1,10 @@
 import random
 import ./audit
-import ./blanks { Onlooker }
-import ./clerk { Clerk }
 import ./edits { Catalog, conflict }
 import ./helpers { append, itself, lisbon, tokyo }
 import ./invention
+import ./judges/outbox_rules { OutboxJudge }
+import ./judges/takeovers { TakeoverJudge }
 import ./verdicts { verdict }
 
 pub fn play(
@@ -267,18 +267,20 @@ fn watched(
   duplicates: network.Percent,
   uses_outbox: Bool,
 ) -> Simulation {
-  var clerk = Clerk()
-  var onlooker = Onlooker(), forerunners = Forerunners(), times = Map<offices.EditId, Int>()
+  var outbox_judge = OutboxJudge()
+  var takeover_judge = TakeoverJudge()
+  var forerunners = Forerunners()
+  var times = Map<offices.EditId, Int>()
   done = run(story, Conditions { seed, loss, duplicates, max_delay: 100 }, (now, step) => {
     if step is :delivered(envelope) { expect_nothing_ran_early(now.node(envelope.to)) }
-    onlooker.see(now, step)
-    if uses_outbox { clerk.see(now, step) }
+    takeover_judge.see(now, step)
+    if uses_outbox { outbox_judge.see(now, step) }
     note_forerunners(edit forerunners, now)
     for id, _ in now.cluster.made { _ = times.get_or_insert(id, now.now) }
   }, uses_outbox)
 
-  if uses_outbox { clerk.expect_no_harm(done) }
-  onlooker.expect_blanks_had_cause(done)
+  if uses_outbox { outbox_judge.expect_no_harm(done) }
+  takeover_judge.expect_blanks_had_cause(done)
   expect_forerunners_ran_first(forerunners, done)
   for node in done.cluster.nodes { expect_cycles_ran_by_time(times, node) }
   done

@@ -1,9 +1,10 @@
-// Keeps the outboxes by hand, from the words of NOTES.md, and judges each making of a run by them.
-import ./edits { Edit, conflict }
-import ./offices { EditId, Office }
-import ./report
-import ./script
-import ./simulation { Simulation, Step }
+// Judges a run's outboxes and withdrawals by rules 9 to 13, and 15. It keeps the outboxes by hand,
+// from the words of NOTES.md, and so knows when each edit has to be made.
+import /src/edits { Edit, conflict }
+import /src/offices { EditId, Office }
+import /src/report
+import /src/script
+import /src/simulation { Simulation, Step }
 
 // How far a making has got, going by the messages that have reached its author.
 type Progress = gathering | proposed | stopped
@@ -51,7 +52,7 @@ fn Slip.is_tied_to(self, other: Slip) -> Bool {
   @office == other.office and conflict(@content, other.content)
 }
 
-pub type Clerk {
+pub type OutboxJudge {
   slips: List<Slip> = [],
   // The slips that the last event or message freed, which have to be made before any other step.
   owed: List<Size> = [],
@@ -60,9 +61,9 @@ pub type Clerk {
   withdrawals: List<Size?> = [],
 }
 
-pub fn Clerk.new() -> Clerk { Clerk {} }
+pub fn OutboxJudge.new() -> OutboxJudge { OutboxJudge {} }
 
-pub fn Clerk.see(edit self, now: Simulation, step: Step) {
+pub fn OutboxJudge.see(edit self, now: Simulation, step: Step) {
   if step is :made(id, content) {
     expect not @owed.is_empty() and now.now == @owed_at
     edit slip = @slips[@owed.remove(0)]
@@ -82,7 +83,7 @@ pub fn Clerk.see(edit self, now: Simulation, step: Step) {
   }
 }
 
-fn Clerk.withdraw(edit self, now: Simulation, office: Office, key: Text) {
+fn OutboxJudge.withdraw(edit self, now: Simulation, office: Office, key: Text) {
   last = @slips.find_last_where(
     slip => slip.office == office and slip.content.keys.has(key) and not slip.has_left(now)
   )
@@ -95,7 +96,7 @@ fn Clerk.withdraw(edit self, now: Simulation, office: Office, key: Text) {
   }
 }
 
-fn Clerk.is_due(self, now: Simulation, at: Size) -> Bool {
+fn OutboxJudge.is_due(self, now: Simulation, at: Size) -> Bool {
   slip = @slips[at]
   not now.down.has(slip.office)
     and slip.is_wanted
@@ -104,7 +105,7 @@ fn Clerk.is_due(self, now: Simulation, at: Size) -> Bool {
 }
 
 // Rules 9 to 13, and 15. An office never unruns an edit, so its last order shows all that it did.
-pub fn Clerk.expect_no_harm(self, done: Simulation) {
+pub fn OutboxJudge.expect_no_harm(self, done: Simulation) {
   expect @owed.is_empty() and @slips.sum(slip => slip.makings.size) == done.cluster.made.size
   for node in done.cluster.nodes {
     order = node.schedule.ran.keys().filter(id => node.outcome(id) != :blank)

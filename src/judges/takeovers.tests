@@ -1,6 +1,6 @@
 // Judges from the messages that arrive whether NOTES.md allows each takeover and each blank.
-import ./offices { EditId, Office }
-import ./simulation { Simulation, Step }
+import /src/offices { EditId, Office }
+import /src/simulation { Simulation, Step }
 
 // An office takes an edit over at this check in a row with no news of it, at the soonest.
 table quiet_checks(office: Office) -> Int {
@@ -17,7 +17,7 @@ fn Silence.end(edit self, now: Int) {
   @since = now
 }
 
-pub type Onlooker {
+pub type TakeoverJudge {
   silences: Map<(Office, EditId), Silence> = Map(),
   // The edits whose author has crashed since making them, or given them up for a withdrawal.
   orphans: Set<EditId> = Set(),
@@ -26,9 +26,9 @@ pub type Onlooker {
   seconded: Set<EditId> = Set(),
 }
 
-pub fn Onlooker.new() -> Onlooker { Onlooker {} }
+pub fn TakeoverJudge.new() -> TakeoverJudge { TakeoverJudge {} }
 
-pub fn Onlooker.see(edit self, now: Simulation, step: Step) {
+pub fn TakeoverJudge.see(edit self, now: Simulation, step: Step) {
   for id, _ in now.cluster.made {
     if step == :acted(:crash(id.author)) { @orphans.add(id) }
     if step is :acted(:withdraw(office, _))
@@ -54,7 +54,7 @@ pub fn Onlooker.see(edit self, now: Simulation, step: Step) {
 }
 
 // Judges the first takeover of an edit that arrives anywhere. No other can have led to that one.
-fn Onlooker.expect_cause(edit self, now: Simulation, taker: Office, id: EditId) {
+fn TakeoverJudge.expect_cause(edit self, now: Simulation, taker: Office, id: EditId) {
   expect taker != id.author or @orphans.has(id)
 
   // The checks are a round trip apart, but the first may come at once.
@@ -63,7 +63,7 @@ fn Onlooker.expect_cause(edit self, now: Simulation, taker: Office, id: EditId) 
   expect silence.longest >= (quiet_checks(taker) - 1) * now.network.longest_round_trip()
 }
 
-pub fn Onlooker.expect_blanks_had_cause(self, done: Simulation) {
+pub fn TakeoverJudge.expect_blanks_had_cause(self, done: Simulation) {
   for id, _ in done.cluster.made {
     if done.cluster.nodes.any(node => node.outcome(id) == :blank) {
       expect @taken_over.has(id) and not @seconded.has(id)
