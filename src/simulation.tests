@@ -1,9 +1,11 @@
 import random
 import ./audit
-import ./edits { Catalog, conflict }
 import ./helpers { append, itself, lisbon, tokyo }
 import ./invention
+import ./judges/consistency { expect_all_agree }
+import ./judges/order { OrderJudge, real_edits }
 import ./judges/outbox_rules { OutboxJudge }
+import ./judges/progress { expect_the_rest_finished }
 import ./judges/takeovers { TakeoverJudge }
 import ./verdicts { verdict }
 
@@ -212,53 +214,6 @@ fn mended(story: Story) -> Story {
   Story { events }
 }
 
-// The edits that an office has run as themselves, in order.
-fn real_edits(node: Node) -> List<offices.EditId> {
-  node.schedule.ran.keys().filter(id => node.outcome(id) != :blank)
-}
-
-// If all that has run has had its dependencies run too, that covers the indirect ones.
-fn expect_nothing_ran_early(node: Node) {
-  for id, _ in node.schedule.ran {
-    outcome = node.outcome(id) else panic("{id} ran before it was committed")
-    expect outcome.dependencies().all(dependency => node.schedule.ran.has(dependency))
-  }
-}
-
-// For each edit, those that its office had made, or that any had committed, when it was made.
-type Forerunners = Map<offices.EditId, List<offices.EditId>>
-
-fn note_forerunners(edit forerunners: Forerunners, now: Simulation) {
-  if forerunners.size == now.cluster.made.size { return }
-  id = now.cluster.made.key_at(forerunners.size)
-  forerunners[id] = forerunners.keys().filter(
-    other => other.author == id.author
-      or now.cluster.nodes.any(node => node.outcome(other) is not none)
-  )
-}
-
-fn expect_forerunners_ran_first(forerunners: Forerunners, done: Simulation) {
-  for node in done.cluster.nodes {
-    order = real_edits(node)
-    for at, id in order {
-      for other in forerunners[id] {
-        if node.outcome(other) != :blank
-            and conflict(done.cluster.made[id], done.cluster.made[other]) {
-          expect order[..at].has(other)
-        }
-      }
-    }
-  }
-}
-
-// Each edit is settled with the time at which it was made, and each cycle runs by those.
-fn expect_cycles_ran_by_time(times: Map<offices.EditId, Int>, node: Node) {
-  for id in real_edits(node) { expect node.outcome(id)?.time() == times[id] }
-  for group in node.schedule.groups() {
-    expect group.map(id => (times[id], id.number, Int(id.author))).is_sorted()
-  }
-}
-
 // Plays a story, and checks that nothing runs early or out of turn, or is blanked without cause.
 fn watched(
   story: Story,
@@ -267,54 +222,17 @@ fn watched(
   duplicates: network.Percent,
   uses_outbox: Bool,
 ) -> Simulation {
-  var outbox_judge = OutboxJudge()
-  var takeover_judge = TakeoverJudge()
-  var forerunners = Forerunners()
-  var times = Map<offices.EditId, Int>()
+  var order_judge = OrderJudge(), takeover_judge = TakeoverJudge(), outbox_judge = OutboxJudge()
   done = run(story, Conditions { seed, loss, duplicates, max_delay: 100 }, (now, step) => {
-    if step is :delivered(envelope) { expect_nothing_ran_early(now.node(envelope.to)) }
+    order_judge.see(now, step)
     takeover_judge.see(now, step)
     if uses_outbox { outbox_judge.see(now, step) }
-    note_forerunners(edit forerunners, now)
-    for id, _ in now.cluster.made { _ = times.get_or_insert(id, now.now) }
   }, uses_outbox)
 
   if uses_outbox { outbox_judge.expect_no_harm(done) }
   takeover_judge.expect_blanks_had_cause(done)
-  expect_forerunners_ran_first(forerunners, done)
-  for node in done.cluster.nodes { expect_cycles_ran_by_time(times, node) }
+  order_judge.expect_all_ran_in_turn(done)
   done
-}
-
-fn expect_rules_at_the_end(done: Simulation) {
-  for id, content in done.cluster.made {
-    outcome = done.node(:lisbon).outcome(id)
-    expect outcome is not none and done.cluster.nodes.all(node => node.outcome(id) == outcome)
-    if outcome is some(:itself(proposal)) {
-      expect proposal.content == content
-      expect proposal.dependencies.all(
-        other => other != id and conflict(content, done.cluster.made[other])
-      )
-    }
-  }
-
-  order = real_edits(done.node(:lisbon))
-  for at, a in order {
-    for b in order[at + 1..] {
-      if not conflict(done.cluster.made[a], done.cluster.made[b]) { continue }
-      graph = done.node(:lisbon).schedule.committed
-      expect graph[a].dependencies.has(b) or graph[b].dependencies.has(a)
-      for node in done.cluster.nodes {
-        expect real_edits(node).filter(id => id == a or id == b) == [a, b]
-      }
-    }
-  }
-
-  var expected = Catalog {}
-  for id in order { expected.apply(done.cluster.made[id]) }
-  for node in done.cluster.nodes {
-    expect node.schedule.ran.size == done.cluster.made.size and node.catalog == expected
-  }
 }
 
 test "the rules hold in any story, on any network" (
@@ -325,7 +243,7 @@ test "the rules hold in any story, on any network" (
 ) {
   uses_outbox = each(false, true)
   story = mended(story_of(moves, uses_outbox))
-  expect_rules_at_the_end(watched(story, seed, loss, duplicates, uses_outbox))
+  expect_all_agree(watched(story, seed, loss, duplicates, uses_outbox))
 }
 
 // Long cycles need a crowd of edits, and the offices' numbers drift apart as they make them.
@@ -346,28 +264,6 @@ test "in a crowd of edits and outages, the outboxes lose none and repeat none" {
     watched(invention.invent(recipe), seed: 1, loss: each(0, 50), duplicates: 10, uses_outbox: true)
   expect done.outboxes.by_office.any(kept => not kept.remade.is_empty())
   expect done.cluster.nodes.all(node => real_edits(node).size == 60)
-}
-
-// Rule 6 asks nothing of an office that's down or alone. The others have to finish without it.
-fn expect_the_rest_finished(done: Simulation) {
-  up = done.offices_up()
-  in_touch = up.filter(a => up.any(b => a != b and done.network.is_linked(a, b)))
-  heard_of = done.cluster.made.keys()
-    .filter(id => in_touch.any(office => id.number <= done.node(office).known[Int(id.author)]))
-  expect done.cluster.made.all((id, _) => heard_of.has(id) or not in_touch.has(id.author))
-
-  for office in in_touch {
-    node = done.node(office)
-    first = done.node(in_touch[0])
-    expect Set.of(node.schedule.ran.keys()) == Set.of(heard_of)
-    expect heard_of.all(
-      id => node.outcome(id) is not none and node.outcome(id) == first.outcome(id)
-    )
-    expect node.catalog == first.catalog
-  }
-
-  // An office that was left behind is only behind.
-  expect audit.faults(done) == []
 }
 
 // What goes wrong for good. Each leaves a majority that can talk.
