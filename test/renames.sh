@@ -2,17 +2,16 @@
 # Runs stories in which Tokyo catches up on wide renames through the built program, $PROGRAM. Each
 # takes a few seconds, and would take minutes if each waiting edit went through a rename's list.
 set -eu
+. "$(dirname "$0")/helpers.sh"
 
 # Plays the file `story`, and takes its name and the options of run. Tokyo has to end with Lisbon's
 # text.
-play() {
-  timeout 25 "$PROGRAM" run story $2 > out || { echo "$*: exited with $?"; exit 1; }
+check_catches_up() {
+  play 25 "$1" $2
   sed -n '/^lisbon/,/^$/p' out | grep '^  ' | grep -v '^  Ran:' > expected
-  sed -n '/^tokyo/,$p' out | grep '^  ' | grep -v '^  Ran:' | cmp expected -
-  if grep -q -e '^  Waiting:' -e '^  Not settled:' out; then
-    echo "$*: some edits never ran"
-    exit 1
-  fi
+  sed -n '/^tokyo/,$p' out | grep '^  ' | grep -v '^  Ran:' | cmp expected - ||
+    fail "Tokyo's text isn't Lisbon's"
+  expect_all_ran
 }
 
 sets() {
@@ -32,14 +31,14 @@ cut_off() {
 }
 
 { crashed; sets; rename 50000000 10000; } > story
-play 'one rename, after a crash' ''
-play 'one rename, after a crash' '--outbox --seed 3'
+check_catches_up 'one rename, after a crash' ''
+check_catches_up 'one rename, after a crash' '--outbox --seed 3'
 
 { cut_off; sets; rename 50000000 10000; } > story
-play 'one rename, after a cut' '--seed 2 --loss 20'
+check_catches_up 'one rename, after a cut' '--seed 2 --loss 20'
 
 { crashed; sets; for n in 1 2 3 4 5 6 7 8 9; do rename ${n}0000000 10000; done; } > story
-play 'nine renames' '--max-delay 1'
+check_catches_up 'nine renames' '--max-delay 1'
 
 # The wide rename can have all of its own list committed, and still wait for what lies behind that.
 {
@@ -49,4 +48,4 @@ play 'nine renames' '--max-delay 1'
     print 49000000, "lisbon rename a b in s" i, "s" i + 5000 }'
   rename 50000000 5000
 } > story
-play 'a rename of half the strings, which are tied to the rest' '--seed 4'
+check_catches_up 'a rename of half the strings, which are tied to the rest' '--seed 4'

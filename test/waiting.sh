@@ -2,14 +2,8 @@
 # Runs stories in which many edits wait for a long time through the built program, $PROGRAM. Each
 # takes about a second, and would take minutes if its cost grew with the square of its length.
 set -eu
+. "$(dirname "$0")/helpers.sh"
 edits=30000
-
-# Plays the file `story`, and takes its name and how many edits Tokyo has to run.
-play() {
-  timeout 25 "$PROGRAM" run story > out || { echo "$1: exited with $?"; exit 1; }
-  ran=$(sed -n '/^tokyo/,$p' out | grep '^  Ran:' | grep -o 'T[0-9]' | wc -l)
-  test "$ran" -eq "$2" || { echo "$1: ran $ran edits"; exit 1; }
-}
 
 # Renames at Tokyo, which link all the strings to s0. Takes an awk expression for the earlier
 # strings that the rename of string i also names.
@@ -30,14 +24,16 @@ do
     printf '%s\n' '0 lisbon set s0 x' '1 lisbon crash' '400 nairobi crash'
     linked "$shape"
   } > story
-  play "$shape, waiting for good" 0
+  play 25 "$shape, waiting for good"
+  expect_tokyo_ran 0
 
   {
     printf '%s\n' '0 lisbon set s0 x' '0 nairobi set s0 y' '1 lisbon crash' '1 nairobi crash'
     echo '2 lisbon restart'
     linked "$shape"
   } > story
-  play "$shape, waiting for two abandoned edits" $edits
+  play 25 "$shape, waiting for two abandoned edits"
+  expect_tokyo_ran $edits
 done
 
 # Takes the milliseconds between the edits, and the offices that each make one then.
@@ -59,7 +55,8 @@ do
         echo "$outage;9000000000 lisbon restart;9000000000 tokyo mend lisbon" | tr ';' '\n'
         unrelated $pause "$editors"
       } > story
-      play "$outage, with edits by $editors every $pause ms" $edits
+      play 25 "$outage, with edits by $editors every $pause ms"
+      expect_tokyo_ran $edits
     done
   done
 done
