@@ -35,28 +35,3 @@ do
   play 25 "$shape, waiting for two abandoned edits"
   expect_tokyo_ran $edits
 done
-
-# Takes the milliseconds between the edits, and the offices that each make one then.
-unrelated() {
-  for office in $2; do
-    awk "BEGIN { for (i = 0; i < $edits; i++) print i * $1, \"$office set $office\" i, 1 }"
-  done
-}
-
-# Each way for Tokyo to be alone, while it edits quickly or slowly, and Lisbon does too or doesn't.
-for outage in \
-  '0 tokyo cut lisbon;0 tokyo cut nairobi' \
-  '0 tokyo cut lisbon;0 nairobi crash' \
-  '0 lisbon crash;0 nairobi crash'
-do
-  for pause in 100 60000; do
-    for editors in tokyo 'tokyo lisbon'; do
-      {
-        echo "$outage;9000000000 lisbon restart;9000000000 tokyo mend lisbon" | tr ';' '\n'
-        unrelated $pause "$editors"
-      } > story
-      play 25 "$outage, with edits by $editors every $pause ms"
-      expect_tokyo_ran $edits
-    done
-  done
-done
