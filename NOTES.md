@@ -35,83 +35,79 @@
 Rules 1 to 8 hold with or without `--outbox`, where each making of an edit counts as an edit.
 
 ## Other rules
-- Two edits conflict if they name the same string, so two renames may conflict too.
-- A rename replaces the exact text wherever it appears in the strings that it names, and not only
-  whole words. So renaming "cart" also changes "cartoon".
-- The edits of a cycle run by the time at which each was made, earliest first. Without `--outbox`,
-  that's the script's time. Those with the same time run by number, and then Lisbon, Nairobi, Tokyo.
-- Time matters only inside a cycle. Otherwise an edit runs after what it depends on, even if it was
-  made earlier. Lists of dependencies, and those under Waiting and Not settled, go by number and
-  then office.
-- An office knows an edit's time only as it knows the edit's text, from what it's sent.
+These add to SPEC.md and README.md.
+
+### Scripts and edits
+- A script's events may be in any order. They happen in script order: by time, and then as written.
+- Crashing an office that's down, restarting one that's up, or repeating a cut or a mend, does
+  nothing.
 - A string that nobody has written is empty, and an edit that names it creates it.
-- A crash loses only the gathering and the ballots that the office had under way. What it has seen,
-  promised, voted for and run survives, and what it had already sent may still arrive.
+- A rename replaces the exact text wherever it appears in the strings that it names, and not only
+  whole words. So renaming "cart" also changes "cartoon". One that names a string twice is refused.
+- An error's line number counts every line end, and CRLF once.
+
+### The order of edits
+- Edits of a cycle that have the same time run by number, and then Lisbon, Nairobi, Tokyo.
+- Time matters only inside a cycle. Otherwise an edit runs after what it depends on, even if it was
+  made earlier.
+- Without `--outbox`, an edit's time is the script's. An office knows that time only as it knows the
+  edit's text, from what it's sent.
+
+### Outages and takeovers
+- A crash loses only the gathering and the ballots that the office had under way. What it had
+  already sent may still arrive.
+- A cut link loses the messages that are on it, and offices don't pass messages on for each other.
 - Each office checks its unsettled edits once a round trip, which is twice `--max-delay`. It takes
   one over at the 6th check in a row with no news of it in Lisbon, the 8th in Nairobi and the 10th
   in Tokyo, so after at least 5, 7 or 9 round trips. It waits one more after each takeover, up to
   400 more.
 - An edit that's taken over gets the latest vote of the majority that answers, or a blank if they
-  have none. So one that a majority has voted for as its author proposed it stays itself.
-- A blank depends on nothing and changes nothing. It still shows in the order that an office ran.
-- Without `--outbox`, an edit that becomes a blank isn't made again, even if it was only slow and
-  its author never crashed. The report shows what each blank was.
-- Without `--outbox`, an edit at an office that's down is never made and gets no number. The report
-  lists it.
-- Crashing an office that's down, restarting one that's up, or repeating a cut or a mend, does
-  nothing.
-- An error's line number counts every line end, and CRLF once.
-- A script's events may be in any order. Those with the same time happen in the order written.
-- A cut link loses the messages that are on it, and offices don't pass messages on for each other.
+  have none, even if it was only slow and its author never crashed.
 - An office that can reach nobody makes no more checks once all it has left to do is repeat its
   requests. The next message, crash, restart, cut or mend starts them again, but a withdrawal
   doesn't. After 50 such pauses in a row, its checks repeat no request until it can reach an office,
   gets a message or crashes.
-- A run skips to the next event, or ends, once the other offices that are up have settled all that
-  they've heard of, or after 1,000 round trips with no event in which nothing was settled. Ending
-  with no majority isn't a fault.
-- An edit that's waiting is shown with one of the unsettled edits that it needs, not all of them.
+- A run skips to the next event, or ends, once the offices that are up and not paused have settled
+  all that they've heard of, or after 1,000 round trips with no event in which nothing was settled.
+  Ending with no majority isn't a fault.
+
+### The report
 - The graph shows an edit as settled if any office has settled it, even one that's down.
-- A key, text or term with a character that can't be shown prints whole as `$'…'`, in the report and
-  the trace. In an office's strings, that takes the place of the text and its double quotes. Those
-  characters are the controls, the direction marks, U+2028, U+2029 and U+10FE80 to U+10FEFF. U+FFFD
-  is an ordinary character.
+- Lists of dependencies, and those under `Waiting` and `Not settled`, go by number and then office.
+- An edit that's waiting is shown with one of the unsettled edits that it needs, not all of them.
+- Without `--outbox`, an edit at an office that's down gets no number, and is listed as never made.
+- The characters that can't be shown are the controls, the direction marks, U+2028, U+2029 and
+  U+10FE80 to U+10FEFF. U+FFFD is an ordinary character.
 - Inside `$'…'`, a newline, tab, carriage return, backslash and single quote are `\n`, `\t`, `\r`,
   `\\` and `\'`. Any other character that can't be shown is `\u` and four lowercase hex digits, or
   above U+FFFF, `\U` and eight. A script can read all of these back, except `\u0000`.
-- In an office's strings, a key with nothing to escape prints bare, even if it could pass for
-  another. The graph and the trace quote it.
+- In an office's strings, `$'…'` takes the place of a text and its double quotes. A key with nothing
+  to escape prints bare there, even where the graph and the trace would quote it.
 - Keys sort by what they hold, and columns are measured on what's printed.
 - An edit or a key that's wider than 80 columns is printed whole, and doesn't widen other lines.
 
-With `--outbox`:
-- Each edit of the script goes into its office's outbox, even if the office is down. The outbox
-  survives a crash, and is in script order: by time, and then as written.
-- An edit is made as soon as its office is up and no earlier edit in that outbox, made or not, names
-  one of its strings. Until then it's held, and has no number. Other offices' edits never hold it.
-- It leaves the outbox when its own office has it settled as itself, even if it can't run yet.
+### Outboxes
+- An outbox is in script order, and survives a crash.
+- An earlier edit holds a later one whether or not it has been made. Other offices' edits never do.
+- An edit leaves the outbox when its own office has it settled as itself, even if it can't run yet.
 - When its own office has it settled as a blank, it keeps its place and is made again at once,
   however often that takes. A crash, a silence or what another office knows is no reason to.
 - Each making takes the office's next number, gathers its own dependencies, and has the time of that
-  moment. Edits that are freed together are made in script order.
-- The graph has a row for each making, and a blank's row names the making that replaced it. The
-  trace has a line for each, straight after the event or message that caused it.
+  moment. The trace has a line for each, straight after the event or message that caused it.
 - `Still in the outbox` lists what's left in script order, across all offices, each as `held` or
   with its latest making.
 - `Overwritten by an older edit` has a row for each string whose last `set` ran after edits that the
   script gives a strictly later time. It goes by the longest order in which any office, even one
   that's down, ran that string's edits, without blanks. It lists all those edits in the order run,
   even a rename that changed nothing. Rows sort by key.
-- Those two sections come before the offices, are left out if empty, and don't change the exit code.
+- Those two sections are left out if empty, and don't change the exit code.
 
-With `withdraw`, which takes one key, and is refused with exit code 2 without `--outbox`:
-- It takes back the last edit in its office's outbox that names the key, even if the office is down
-  or cut off. A rename goes whole. Finding none isn't an error.
-- The outbox then treats the edit as never typed, so a second withdrawal finds the one before it.
+### Withdrawals
+- A rename is taken back whole. Finding no edit isn't an error.
+- The outbox treats an edit that's taken back as never typed, so a second withdrawal finds the one
+  before it.
 - If the edit was made but not yet proposed, its office gives that making up, as in a crash. It
   keeps its number and its row, becomes a blank by an ordinary takeover, and isn't made again.
 - An office proposes a making once a majority has said what conflicts with it, unless it has joined
-  a takeover. From then on a withdrawal waits until its office has the making settled, and takes the
-  edit back only if it's a blank. Meanwhile the edit still holds later ones.
-- `Withdrawals` comes straight after the graph, and is left out if empty. It has a row for each
-  withdrawal, in script order across all offices.
+  a takeover. While a withdrawal waits for such a making, the edit still holds later ones.
+- `Withdrawals` has a row for each, in script order across all offices, and is left out if empty.
