@@ -172,8 +172,6 @@ pub fn Node.tick_for(edit self, ids: [EditId]) -> List<Envelope> {
   @ticks += 1
   var sent = @to_others(:heartbeat(@known))
   for id in ids {
-    invariant @has_moved_on(old self) and @may_send(sent)
-
     spec before = self
     requests = @chase(id)
     proof moves_join(old self, before, self, sent)

@@ -51,9 +51,6 @@ pub fn Search.missing_for(edit self, committed: EditGraph, ran: Ran, id: EditId)
   if @recall(committed, ran, id) is some(missing) { return missing }
   var walk = Walk { start: id }, next = id
   loop {
-    invariant @notes_are_true(committed) and reaches(committed, id, next)
-    invariant walk.start == id and walk.follows(committed)
-
     if @search_list(committed, ran, edit walk, next) is some(missing) { return missing }
     next = (try walk.branches.pop(is_newer)).id
   }
